@@ -1,0 +1,23 @@
+# Notes
+
+## Open questions about the spec
+SPEC.md is a short brief. These are the readings that were chosen, and the owner may want others.
+
+- **What is a red patch, and what is nearby?** A patch is a free square whose light adds up to
+  exactly red, so white, yellow and magenta don't draw the dog. Nearby is three steps' walk.
+- **When does the dog move, if its move is always shown?** It takes the step that's shown in the
+  same turn as your move, whatever your move does to the light. So you can't put a piece on the
+  square that it's about to step on.
+- **What follows when the dog wakes?** Play stops until you undo or start the room again.
+- **What does a prism do with light that isn't white?** Each of red, green and blue leaves by its
+  own side, whichever side it came in by. So a prism also splits mixtures, and can close a loop.
+- **Do ornaments stop light?** No, they're glass. One sunbeam could otherwise light only three.
+
+## Rules that must always hold
+1. An ornament lights only when exactly its colors reach it: none missing, and none extra.
+2. However I set the pieces, even in a loop, the light is traced to its end and the game goes on.
+3. The dog moves at most one square a turn, toward the nearest warmth, and never onto anything.
+4. The move that I'm shown for the dog is the move that it makes.
+5. The dog wakes when light hits its face, and only then, and I can't win while it's awake.
+6. Every room can be won with the pieces that I'm given, and none without moving the dog.
+7. If I keep following the hints, from any position, I win.
