@@ -1,0 +1,15 @@
+// A Session runs the view with no terminal.
+
+// Returns the text on the screen after these keys are typed.
+fn screen_after(keys: Str) -> Text {
+  var app = App.new(), session = ui.Session.new((80, 24))
+  session.send_keys(keys)
+  frame = session.render((edit provider) => with ui.View = edit provider { show(edit app) })
+  frame.text()
+}
+
+test "arrows and letters move the cursor, which stops at the walls" {
+  expect screen_after("").contains("1 [ · ] ·")
+  expect screen_after("\x1b[C\x1b[Bds").contains("C3")
+  expect screen_after("wwaas").contains("A2")
+}
