@@ -20,6 +20,9 @@ pub table Heading | across: Int | down: Int | left: Heading | right: Heading | o
 pub const all_squares: List<Square> =
   List.filled_by(square_count, index => Square { column: index % columns, row: index / columns })
 
+// The square's position in `all_squares`.
+pub fn Square.index(self) -> Int { @row * columns + @column }
+
 // Returns the next square that way, or none at a wall.
 pub fn Square.neighbor(self, heading: Heading) -> Square? {
   claim if result is some(next) { distance(self, next) == 1 }

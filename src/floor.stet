@@ -1,0 +1,27 @@
+// What stands on the floor: furniture, ornaments and the player's pieces.
+import ./color { Color }
+import ./grid { Heading, Square }
+
+// A rising mirror looks like /, and a falling one like \.
+pub type Slant = rising | falling
+
+pub type Piece =
+  | mirror(Slant)
+  | filter(Color)   // It passes only this color's primaries.
+  | prism(Heading)  // It points the way that green leaves.
+
+pub type Furniture = sofa | shelf | table_top | plant
+
+pub type Tile =
+  | empty
+  | furniture(Furniture)
+  | ornament(Color)  // The color that it needs.
+  | piece(Piece)
+
+pub data Floor { tiles: [Tile; grid.square_count] = [:empty; grid.square_count] }
+
+pub fn Floor.at(self, square: Square) -> Tile { @tiles[square.index()] }
+
+pub fn Floor.set(edit self, square: Square, tile: Tile) { @tiles[square.index()] = tile }
+
+pub fn Floor.is_empty(self, square: Square) -> Bool { @at(square) is :empty }
