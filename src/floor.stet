@@ -25,3 +25,16 @@ pub fn Floor.at(self, square: Square) -> Tile { @tiles[square.index()] }
 pub fn Floor.set(edit self, square: Square, tile: Tile) { @tiles[square.index()] = tile }
 
 pub fn Floor.is_empty(self, square: Square) -> Bool { @at(square) is :empty }
+
+// A piece as it lies in the tray, before it's turned any way.
+pub type Kind = mirror | filter(Color) | prism
+
+pub fn Piece.kind(self) -> Kind {
+  match self {
+    :mirror(_) => :mirror
+    :filter(passed) => :filter(passed)
+    :prism(_) => :prism
+  }
+}
+
+pub fn Tile.holds(self, kind: Kind) -> Bool { self is :piece(piece) and piece.kind() == kind }

@@ -5,9 +5,11 @@
 //   #  furniture                                  r g y …  filters
 //   .  nothing                                    R G Y …  ornaments
 import ./color { Color }
-import ./floor { Floor, Tile }
-import ./grid { Square }
+import ./dog { Dog }
+import ./floor { Floor, Kind, Tile }
+import ./grid { Heading, Square }
 import ./light { Ray }
+import ./room { Room }
 
 pub fn square(name: Str) -> Square {
   grid.all_squares.first_where(each => each.name() == name) else panic("there's no such square")
@@ -55,3 +57,7 @@ pub fn sunbeam_of(picture: [Str]) -> Ray {
 
 // A dog that isn't in the picture lies in the far corner.
 pub fn dog_square_of(picture: [Str]) -> Square { find(picture, 'D') else square("L8") }
+
+pub fn room_of(picture: [Str], take tray: List<Kind>, facing: Heading = :east) -> Room {
+  Room(floor_of(picture), sunbeam_of(picture), Dog { square: dog_square_of(picture), facing }, tray)
+}

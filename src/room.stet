@@ -1,0 +1,160 @@
+// A living room as it stands between turns, and what a turn does to it.
+import ./color { Color, Primary }
+import ./dog { Dog }
+import ./floor { Floor, Kind, Piece }
+import ./grid { Heading, Square }
+import ./light { Light, Ray }
+
+pub type Move =
+  | put(Square, Piece)  // Any piece that was there goes back to the tray.
+  | lift(Square)
+  | wait
+
+pub table Refusal | message: Str {
+  dog_is_awake    | "The dog is awake."
+  already_won     | "Every ornament is already lit."
+  square_is_taken | "Something is already standing there."
+  dog_is_there    | "The dog is lying there."
+  dog_is_coming   | "The dog is about to step there."
+  none_left       | "You have none of those left. Lift one from the floor first."
+  nothing_to_lift | "There's no piece of yours there."
+}
+
+pub data Ornament { square: Square, needs: Color }
+
+pub type Room {
+  pub readonly tiles: Floor,
+  pub readonly sunbeam: Ray,
+  pub readonly sleeper: Dog,
+  pub readonly tray: List<Kind>,
+  pub readonly beams: Light,
+  // The screen shows this step, and the next turn takes it.
+  pub readonly next_step: Heading?,
+}
+  claim @tiles.at(@sleeper.square) is :empty
+  claim @beams == Light(@tiles, @sunbeam, @sleeper.square)
+  claim @next_step == @sleeper.step_to_warmth(@tiles, @beams)
+
+pub fn Room.new(tiles: Floor, sunbeam: Ray, sleeper: Dog, take tray: List<Kind>) -> Room {
+  require tiles.is_empty(sleeper.square)
+
+  beams = Light(tiles, sunbeam, sleeper.square)
+  next_step = sleeper.step_to_warmth(tiles, beams)
+  Room { tiles, sunbeam, sleeper, tray, beams, next_step }
+}
+
+pub fn Room.is_dog_awake(self) -> Bool { @sleeper.is_woken_by(@beams) }
+
+// The dog as it will lie after the next turn, whatever move is made.
+pub fn Room.dog_after_turn(self) -> Dog {
+  claim grid.distance(@sleeper.square, result.square) <= 1 and @tiles.at(result.square) is :empty
+  claim match @next_step {
+    some(heading) => result.square == @sleeper.square.neighbor(heading) and result.facing == heading
+    none => result == @sleeper
+  }
+
+  heading = @next_step else return @sleeper
+  square = @sleeper.square.neighbor(heading) else panic("the dog only steps onto the floor")
+  Dog { square, facing: heading }
+}
+
+pub fn Room.ornaments(self) -> List<Ornament> {
+  grid.all_squares.filter_map(square => if @tiles.at(square) is :ornament(needs) {
+    Ornament { square, needs }
+  } else {
+    none
+  })
+}
+
+pub fn Room.is_won(self) -> Bool {
+  claim result
+    == (not @is_dog_awake() and every square in grid.all_squares {
+      if @tiles.at(square) is :ornament(needs) {
+        every primary: Primary { needs.has(primary) == @beams.reaches(primary, square) }
+      }
+    })
+
+  for square in grid.all_squares {
+    if @tiles.at(square) is :ornament(needs) and not @beams.lights(square, needs) { return false }
+  }
+
+  not @is_dog_awake()
+}
+
+pub fn Room.refusal(self, move: Move) -> Refusal? {
+  if @is_dog_awake() { return :dog_is_awake }
+  if @is_won() { return :already_won }
+  match move {
+    :put(square, piece) => {
+      tile = @tiles.at(square)
+      if tile is :furniture(_) | :ornament(_) { return :square_is_taken }
+      if square == @sleeper.square { return :dog_is_there }
+      if square == @dog_after_turn().square { return :dog_is_coming }
+      if not @tray.has(piece.kind()) and not tile.holds(piece.kind()) { return :none_left }
+    }
+    :lift(square) => if @tiles.at(square) is not :piece(_) { return :nothing_to_lift }
+    :wait => {}
+  }
+
+  none
+}
+
+// How many pieces of a kind the player has, in the tray or on the floor.
+pub spec fn Room.owned(self, kind: Kind) -> Int {
+  @tray.count(each => each == kind) + @tiles.tiles.count(tile => tile.holds(kind))
+}
+
+// Plays one turn. The move and the dog's step happen together, and then the light is traced.
+pub fn Room.after(self, move: Move) -> Room {
+  claim fails == (@refusal(move) is not none)
+  claim if succeeds {
+    result.sleeper == @dog_after_turn() and result.sunbeam == @sunbeam
+  }
+
+  claim if succeeds {
+    every kind: Kind { result.owned(kind) == @owned(kind) }
+  }
+
+  claim if succeeds {
+    every square: Square {
+      if @tiles.at(square) is :furniture(_) | :ornament(_) {
+        result.tiles.at(square) == @tiles.at(square)
+      }
+    }
+  }
+
+  if @refusal(move) is some(reason) { fail reason }
+  var tiles = @tiles, tray = copy @tray
+  match move {
+    :put(square, piece) => {
+      return_to_tray(edit tiles, edit tray, square)
+      _ = tray.remove(tray.find(piece.kind()) else panic("a piece that's not there is refused"))
+      tiles.set(square, :piece(piece))
+    }
+    :lift(square) => return_to_tray(edit tiles, edit tray, square)
+    :wait => {}
+  }
+
+  Room(tiles, @sunbeam, @dog_after_turn(), tray)
+}
+
+fn return_to_tray(edit tiles: Floor, edit tray: List<Kind>, square: Square) {
+  if tiles.at(square) is :piece(piece) {
+    tray.push(piece.kind())
+    tiles.set(square, :empty)
+  }
+}
+
+// Returns the room after all of these moves, or none if one is refused.
+pub fn Room.after_all(self, moves: [Move]) -> Room? {
+  var room = self
+  for move in moves {
+    room = room.after(move) catch _ { return none }
+  }
+
+  room
+}
+
+pub fn Room.is_won_by(self, moves: [Move]) -> Bool {
+  @after_all(moves) is some(end) and end.is_won()
+}
