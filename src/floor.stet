@@ -38,3 +38,14 @@ pub fn Piece.kind(self) -> Kind {
 }
 
 pub fn Tile.holds(self, kind: Kind) -> Bool { self is :piece(piece) and piece.kind() == kind }
+
+pub data Placement { square: Square, piece: Piece }
+
+// Where the pieces stand.
+pub fn Floor.layout(self) -> List<Placement> {
+  grid.all_squares.filter_map(square => if @at(square) is :piece(piece) {
+    Placement { square, piece }
+  } else {
+    none
+  })
+}

@@ -1,0 +1,122 @@
+// Finds the moves that win a room, given a layout that lights it once the dog is out of the way.
+// It tries to build that layout, and if the dog prevents that, to lure the dog somewhere else
+// first.
+import ./dog { Dog }
+import ./floor { Placement }
+import ./lures
+import ./room { Move, Room }
+
+// These bound the search, so that a hint comes at once.
+const max_lures = 3
+const max_waits = 6
+
+// Some moves, and the room that they lead to.
+type Attempt { room: Room, moves: List<Move> = [] }
+
+// Returns none if the search finds nothing, which doesn't show that there's no way.
+pub fn solve(start: Room, goal: [Placement]) -> List<Move>? {
+  claim if result is some(moves) { start.is_won_by(moves) }
+
+  found = try search(start, goal)
+  moves = without_needless_moves(start, found)
+  if not start.is_won_by(moves) { panic("the search only plays moves that the rules allow") }
+  moves
+}
+
+fn search(start: Room, goal: [Placement]) -> List<Move>? {
+  var attempts: List<Attempt> = [Attempt { room: start }], tried = Set.of([start.sleeper])
+  for lure_count in 0..=max_lures {
+    wins = attempts.filter_map(attempt => attempt.arranged(goal)).filter(end => end.room.is_won())
+    if wins.min_by(win => win.moves.size) is some(best) { return best.moves }
+    if lure_count < max_lures { attempts = lured_elsewhere(attempts, edit tried) }
+  }
+
+  none
+}
+
+// Returns the shortest way, by one more lure, to each place where the dog hasn't yet lain.
+fn lured_elsewhere(attempts: [Attempt], edit tried: Set<Dog>) -> List<Attempt> {
+  var shortest = Map<Dog, Attempt>()
+  for attempt in attempts {
+    // The pieces that are on the floor may be a lure already.
+    for lure in [attempt.room.tiles.layout()] + lures.find(attempt.room) {
+      lured = attempt.arranged(lure) else continue
+      sleeper = lured.room.sleeper
+      if tried.has(sleeper) { continue }
+      if shortest.get(sleeper) is some(best) and best.moves.size <= lured.moves.size { continue }
+      shortest[sleeper] = lured
+    }
+  }
+
+  tried.extend(shortest.keys())
+  shortest.values()
+}
+
+// Builds a layout and lets the dog settle, or stops early at a win. Returns none if it can't do
+// that with the dog asleep.
+fn Attempt.arranged(self, layout: [Placement]) -> Attempt? {
+  var current = copy self, waits = 0
+  while not current.room.is_won() {
+    changes = changes_toward(current.room, layout)
+    if current.after_gentlest(changes) is some(next) {
+      current = next
+    } else if current.room.next_step is none {
+      return if changes.is_empty() { current } else { none }
+    } else {
+      // A dog can pace for ever, when its own shadow moves the warmth.
+      if waits == max_waits { return none }
+      waits += 1
+      current = try current.after(:wait)
+    }
+  }
+
+  current
+}
+
+// The pieces that are in the light's way come off first, and the other spare ones last.
+fn changes_toward(room: Room, layout: [Placement]) -> List<Move> {
+  var first = List<Move>(), last = List<Move>()
+  for placed in room.tiles.layout() {
+    if layout.any(wanted => wanted.square == placed.square) { continue }
+    edit lifts = if room.beams.color_at(placed.square) == :dark { last } else { first }
+    lifts.push(:lift(placed.square))
+  }
+
+  for wanted in layout {
+    if room.tiles.at(wanted.square) != :piece(wanted.piece) {
+      first.push(:put(wanted.square, wanted.piece))
+    }
+  }
+
+  first + last
+}
+
+// Plays the first of these moves that leaves the dog still, or else the first that leaves it
+// asleep.
+fn Attempt.after_gentlest(self, moves: [Move]) -> Attempt? {
+  var stirring: Attempt? = none
+  for move in moves {
+    next = @after(move) else continue
+    if next.room.next_step is none { return next }
+    if stirring is none { stirring = next }
+  }
+
+  stirring
+}
+
+fn Attempt.after(self, move: Move) -> Attempt? {
+  next = @room.after(move) catch _ { return none }
+  if next.is_dog_awake() { none } else { Attempt { room: next, moves: (copy @moves) + [move] } }
+}
+
+// Drops moves until no single one can be spared, so that a hint never asks for busywork.
+fn without_needless_moves(start: Room, take found: List<Move>) -> List<Move> {
+  var moves = found, at = 0
+  while at < moves.size {
+    var shorter = copy moves
+    _ = shorter.remove(at)
+    (moves, at) = if start.is_won_by(shorter) { (shorter, 0) } else { (moves, at + 1) }
+  }
+
+  moves
+}
