@@ -38,7 +38,7 @@ pub fn way_out(tile: Tile, primary: Primary, heading: Heading) -> Heading? {
 }
 
 // Returns where a primary goes next, or none if a tile, a wall or the dog stops it.
-fn next_ray(floor: Floor, dog: Square, primary: Primary, ray: Ray) -> Ray? {
+fn next_ray(floor: Floor, dog: Square?, primary: Primary, ray: Ray) -> Ray? {
   if ray.square == dog { return none }
   heading = try way_out(floor.at(ray.square), primary, ray.heading)
   Ray { square: try ray.square.neighbor(heading), heading }
@@ -50,7 +50,7 @@ pub spec fn is_whole_path(
   rays: [Ray],
   floor: Floor,
   sunbeam: Ray,
-  dog: Square,
+  dog: Square?,
   primary: Primary,
 ) -> Bool {
   rays.size > 0
@@ -59,7 +59,7 @@ pub spec fn is_whole_path(
     and (if next_ray(floor, dog, primary, rays[rays.size - 1]) is some(next) { rays.has(next) })
 }
 
-fn trace_path(floor: Floor, sunbeam: Ray, dog: Square, primary: Primary) -> List<Ray> {
+fn trace_path(floor: Floor, sunbeam: Ray, dog: Square?, primary: Primary) -> List<Ray> {
   claim terminates
   claim is_whole_path(result, floor, sunbeam, dog, primary)
 
@@ -85,7 +85,8 @@ fn trace_path(floor: Floor, sunbeam: Ray, dog: Square, primary: Primary) -> List
 
 pub type Light { red: List<Ray>, green: List<Ray>, blue: List<Ray> }
 
-pub fn Light.new(floor: Floor, sunbeam: Ray, dog: Square) -> Light {
+// `dog` is none for the light as it would be with the dog out of the way.
+pub fn Light.new(floor: Floor, sunbeam: Ray, dog: Square?) -> Light {
   claim terminates
   claim every primary: Primary {
     is_whole_path(result.path(primary), floor, sunbeam, dog, primary)
