@@ -13,6 +13,10 @@ pub data Recipe {
   filters: Size,
   prisms: Size,
   ornaments: Size,
+  // At least this many different colors among the ornaments.
+  colors: Size,
+  // At least this many ornaments that no one beam lights, but only beams that cross there.
+  crossings: Size,
   // How many squares of the way to one ornament have furniture on both sides. The dog lies on the
   // innermost.
   passage: Size,
@@ -54,6 +58,7 @@ pub fn try_design(recipe: Recipe, edit rng: Rng) -> Design? {
 
   bed = try draft.build_nook(recipe.passage, edit rng)
   if not draft.hang_ornaments(recipe.ornaments, edit rng) { return none }
+  if not draft.is_varied_enough(recipe) { return none }
   for (kind, length, depth) in furnishings { draft.furnish(kind, length, depth, edit rng) }
   for placed in draft.goal { draft.tiles.set(placed.square, :empty) }
   sleeper = Dog { square: bed, facing: Heading.all[rng.below(4)] }
@@ -153,7 +158,18 @@ fn Draft.hang_ornaments(edit self, count: Size, edit rng: Rng) -> Bool {
   for placed in @goal { bare.set(placed.square, :empty) }
   untouched = Light(bare, @sunbeam, none)
   while @ornaments.size < count { @hang(@best_ornament(untouched, edit rng) else return false) }
-  @ornaments.size == count and @ornaments.any(each => each.needs != @ornaments[0].needs)
+  @ornaments.size == count
+}
+
+fn Draft.is_varied_enough(self, recipe: Recipe) -> Bool {
+  beams = @beams()
+  colors = Set.of(@ornaments.map(each => each.needs)).size
+  crossings = @ornaments.count(
+    each => Heading.all.all(
+      heading => beams.color_of(Ray { square: each.square, heading }) != each.needs
+    )
+  )
+  colors >= recipe.colors and crossings >= recipe.crossings
 }
 
 // Picks an ornament that the goal lights and `other` doesn't. It favors a color that isn't in the

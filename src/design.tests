@@ -1,4 +1,12 @@
-const recipe = Recipe { mirrors: 3, filters: 1, prisms: 1, ornaments: 5, passage: 3 }
+const recipe = Recipe {
+  mirrors: 3,
+  filters: 1,
+  prisms: 1,
+  ornaments: 5,
+  colors: 3,
+  crossings: 1,
+  passage: 3,
+}
 
 fn first_design(seed: Int) -> Design {
   var rng = random.new(seed)
@@ -22,6 +30,7 @@ test "a design follows its recipe" (seed: Int) {
   found = first_design(seed)
   expect found.goal.size == 5 and found.tiles.layout().is_empty()
   expect found.tiles.tiles.count(tile => tile is :ornament(_)) == 5
+  expect Color.all.count(needs => found.tiles.tiles.has(:ornament(needs))) >= 3
   expect not found.tiles.tiles.has(:ornament(:dark))
   expect found.tiles.is_empty(found.sleeper.square)
 }
