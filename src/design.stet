@@ -8,18 +8,25 @@ import ./grid { Heading, Square }
 import ./light { Light, Ray }
 import ./room { Ornament }
 
-pub data Recipe {
-  mirrors: Size,
-  filters: Size,
-  prisms: Size,
-  ornaments: Size,
-  // At least this many different colors among the ornaments.
-  colors: Size,
-  // At least this many ornaments that no one beam lights, but only beams that cross there.
-  crossings: Size,
-  // How many squares of the way to one ornament have furniture on both sides. The dog lies on the
-  // innermost.
-  passage: Size,
+// What goes into a room, from the easiest to the hardest.
+// - `colors` is the fewest different colors among the ornaments.
+// - `crossings` is the fewest ornaments that no one beam lights, but only beams that cross there.
+// - `passage` is how many squares of the way to one ornament have furniture on both sides. The dog
+//   lies on the innermost, and one red patch can't draw it out of a passage of three.
+//
+// A recipe that's impossible or rare makes the player wait for ever, or for seconds. Filters and
+// prisms each narrow a beam, for one thing, and white can only be narrowed twice.
+pub table Recipe | mirrors: Size | filters: Size | prisms: Size | ornaments: Size | colors: Size
+    | crossings: Size | passage: Size {
+  first_filter   | 2 | 1 | 0 | 3 | 2 | 0 | 0
+  first_prism    | 1 | 0 | 1 | 3 | 3 | 0 | 1
+  first_passage  | 2 | 0 | 1 | 4 | 3 | 0 | 3
+  first_crossing | 3 | 0 | 1 | 4 | 4 | 1 | 3
+  tinted         | 3 | 1 | 1 | 5 | 4 | 0 | 3
+  rainbow        | 4 | 0 | 1 | 5 | 4 | 1 | 3
+  winding        | 5 | 2 | 0 | 5 | 3 | 0 | 3
+  long_tinted    | 5 | 1 | 1 | 6 | 4 | 0 | 3
+  braided        | 5 | 0 | 1 | 6 | 5 | 2 | 3
 }
 
 // `tiles` has no pieces on it. With the dog out of the way, `goal` lights every ornament.

@@ -1,14 +1,4 @@
-const recipe = Recipe {
-  mirrors: 3,
-  filters: 1,
-  prisms: 1,
-  ornaments: 5,
-  colors: 3,
-  crossings: 1,
-  passage: 3,
-}
-
-fn first_design(seed: Int) -> Design {
+fn first_design(recipe: Recipe, seed: Int) -> Design {
   var rng = random.new(seed)
   loop {
     if try_design(recipe, edit rng) is some(found) { return found }
@@ -26,17 +16,21 @@ fn lights_everything(found: Design, layout: [Placement], dog_square: Square?) ->
   })
 }
 
-test "a design follows its recipe" (seed: Int) {
-  found = first_design(seed)
-  expect found.goal.size == 5 and found.tiles.layout().is_empty()
-  expect found.tiles.tiles.count(tile => tile is :ornament(_)) == 5
-  expect Color.all.count(needs => found.tiles.tiles.has(:ornament(needs))) >= 3
+test "a design follows its recipe" (recipe: Recipe, seed: Int) {
+  found = first_design(recipe, seed)
+  expect found.goal.size == recipe.mirrors + recipe.filters + recipe.prisms
+  expect found.tiles.layout().is_empty()
+  expect found.tiles.tiles.count(tile => tile is :ornament(_)) == recipe.ornaments
+  expect Color.all.count(needs => found.tiles.tiles.has(:ornament(needs))) >= recipe.colors
   expect not found.tiles.tiles.has(:ornament(:dark))
   expect found.tiles.is_empty(found.sleeper.square)
 }
 
-test "the goal lights the room, but not with a piece missing or the dog in its bed" (seed: Int) {
-  found = first_design(seed)
+test "the goal lights the room, but not with a piece missing or the dog in its bed" (
+  recipe: Recipe,
+  seed: Int,
+) {
+  found = first_design(recipe, seed)
   expect lights_everything(found, found.goal, none)
   expect not lights_everything(found, found.goal, found.sleeper.square)
   for missing in found.goal {

@@ -32,7 +32,9 @@ pub type Room {
   pub readonly next_step: Heading?,
 }
   claim @tiles.at(@sleeper.square) is :empty
-  claim @beams == Light(@tiles, @sunbeam, @sleeper.square)
+  claim every primary: Primary {
+    light.is_whole_path(@beams.path(primary), @tiles, @sunbeam, @sleeper.square, primary)
+  }
   claim @next_step == @sleeper.step_to_warmth(@tiles, @beams)
 
 pub fn Room.new(tiles: Floor, sunbeam: Ray, sleeper: Dog, take tray: List<Kind>) -> Room {
@@ -157,4 +159,51 @@ pub fn Room.after_all(self, moves: [Move]) -> Room? {
 
 pub fn Room.is_won_by(self, moves: [Move]) -> Bool {
   @after_all(moves) is some(end) and end.is_won()
+}
+
+// Whether some ornament has only walls, furniture and the dog around it.
+pub fn Room.is_blocked_by_dog(self) -> Bool {
+  claim result == any square: Square { @is_shut_in(square) }
+
+  grid.all_squares.any(square => @is_shut_in(square))
+}
+
+fn Room.is_shut_in(self, square: Square) -> Bool {
+  @tiles.at(square) is :ornament(needs)
+    and needs != :dark
+    and square != @sunbeam.square
+    and @is_closed(square.neighbor(:north))
+    and @is_closed(square.neighbor(:east))
+    and @is_closed(square.neighbor(:south))
+    and @is_closed(square.neighbor(:west))
+}
+
+fn Room.is_closed(self, side: Square?) -> Bool {
+  square = side else return true
+  square == @sleeper.square or @tiles.at(square) is :furniture(_)
+}
+
+// No placing of the pieces can stand in for moving the dog.
+pub proof fn blocked_room_is_not_won(room: Room) {
+  require room.is_blocked_by_dog()
+  claim not room.is_won()
+
+  prove every square: Square {
+    if room.is_shut_in(square) { room.beams.color_at(square) == :dark }
+  } by {
+    shut_in_is_dark(room, square)
+  }
+}
+
+proof fn shut_in_is_dark(room: Room, square: Square) {
+  claim if room.is_shut_in(square) { room.beams.color_at(square) == :dark }
+
+  prove every primary: Primary {
+    if room.is_shut_in(square) { not room.beams.reaches(primary, square) }
+  }
+}
+
+pub proof fn stays_blocked_until_dog_moves(room: Room, move: Move) {
+  require room.is_blocked_by_dog() and room.next_step is none
+  claim if room.after(move) returns next { next.is_blocked_by_dog() }
 }

@@ -48,3 +48,9 @@ test "lighting every ornament wins, unless that wakes the dog" {
 test "one dark ornament is enough to keep the room from being won" {
   expect room_of(["=W.W"], []).is_won() and not room_of(["=W.W", "...W"], []).is_won()
 }
+
+test "the dog blocks a room only if it closes the last way to an ornament" {
+  expect room_of(["=.#", ".DG#", "..#"], []).is_blocked_by_dog()
+  expect not room_of(["=.#", ".DG.", "..#"], []).is_blocked_by_dog()
+  expect not room_of(["=.#", ".DG/", "..#"], []).is_blocked_by_dog()
+}
