@@ -27,6 +27,6 @@ pub fn show(edit app: App) {
 fn draw(edit frame: Frame, app: App) {
   for y in 0..frame.rows { frame.put(0, y, " ".repeat(frame.columns), palette.plain) }
   frame.put(1, 0, "Sunbeams and a Sleeping Dog", palette.title)
-  frame.put_frame(0, 1, board.draw(app.cursor))
+  frame.put_frame(0, 1, board.draw(app.room, app.cursor))
   frame.put(1, board.height + 1, app.cursor.name(), palette.plain)
 }

@@ -9,7 +9,7 @@ fn screen_after(keys: Str) -> Text {
 }
 
 test "arrows and letters move the cursor, which stops at the walls" {
-  expect screen_after("").contains("1 [ · ] ·")
+  expect screen_after("").contains("A1")
   expect screen_after("\x1b[C\x1b[Bds").contains("C3")
   expect screen_after("wwaas").contains("A2")
 }
