@@ -1,12 +1,82 @@
 // What the player is doing, apart from how it's drawn.
+import ./floor { Kind, Piece }
+import ./game { Game }
 import ./grid { Heading, Square }
-import ./puzzle { Puzzle }
-import ./room { Room }
+import ./puzzle { Puzzle, RoomNumber }
+import ./room { Move }
 
-pub type App { pub readonly room: Room, pub readonly cursor: Square = Square { column: 0, row: 0 } }
+pub type App {
+  pub readonly game: Game,
+  pub readonly cursor: Square,
+  // One piece of each kind that this room has, turned as it would be put down.
+  pub readonly slots: List<Piece>,
+  pub readonly chosen_slot: Size = 0,
+  // Why the last key did nothing, or else empty.
+  pub readonly notice: Text = "",
+}
 
-pub fn App.new() -> App { App { room: Puzzle(1).start } }
+pub fn App.new(number: RoomNumber) -> App {
+  game = Game(Puzzle(number))
+  var kinds = game.room.tray.sorted_by(tray_order)
+  kinds.dedup()
+  App { cursor: game.room.sunbeam.square, slots: kinds.map(kind => kind.pieces()[0]), game }
+}
+
+fn tray_order(kind: Kind) -> Int {
+  match kind {
+    :mirror => 0
+    :prism => 1
+    :filter(passed) => 2 + Int(passed)
+  }
+}
+
+pub fn App.held_piece(self) -> Piece { @slots[@chosen_slot] }
 
 pub fn App.move_cursor(edit self, heading: Heading) {
+  @notice.clear()
   if @cursor.neighbor(heading) is some(next) { @cursor = next }
+}
+
+pub fn App.choose(edit self, slot: Size) {
+  @notice.clear()
+  if slot < @slots.size { @chosen_slot = slot }
+}
+
+pub fn App.choose_next(edit self) { @choose((@chosen_slot + 1) % @slots.size) }
+
+pub fn App.turn_held_piece(edit self) {
+  @notice.clear()
+  @slots[@chosen_slot] = @held_piece().turned()
+}
+
+// Puts the held piece down, or turns it if it's there already.
+pub fn App.put(edit self) {
+  if @game.room.tiles.at(@cursor) == :piece(@held_piece()) {
+    if @held_piece() is :filter(_) {
+      @notice = "That filter is there already."
+      return
+    }
+
+    @turn_held_piece()
+  }
+
+  @play(:put(@cursor, @held_piece()))
+}
+
+pub fn App.lift(edit self) { @play(:lift(@cursor)) }
+
+pub fn App.wait(edit self) { @play(:wait) }
+
+fn App.play(edit self, move: Move) {
+  @notice.clear()
+  @game.play(move) catch refusal { @notice = refusal.message }
+}
+
+pub fn App.undo(edit self) {
+  @notice = if @game.undo() { "" } else { "There's nothing to undo." }
+}
+
+pub fn App.restart(edit self) {
+  @notice.clear()
+  @game.restart()
 }

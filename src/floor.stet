@@ -37,6 +37,32 @@ pub fn Piece.kind(self) -> Kind {
   }
 }
 
+// Each way that a piece of this kind can stand.
+pub fn Kind.pieces(self) -> List<Piece> {
+  match self {
+    :mirror => Slant.all.map(slant => Piece.mirror(slant))
+    :filter(passed) => [:filter(passed)]
+    :prism => Heading.all.map(tip => Piece.prism(tip))
+  }
+}
+
+pub fn Piece.turned(self) -> Piece {
+  match self {
+    :mirror(:rising) => :mirror(:falling)
+    :mirror(:falling) => :mirror(:rising)
+    :filter(_) => self
+    :prism(tip) => :prism(tip.right)
+  }
+}
+
+pub fn Kind.title(self) -> Text {
+  match self {
+    :mirror => "mirror"
+    :filter(passed) => "{passed.name} filter"
+    :prism => "prism"
+  }
+}
+
 pub fn Tile.holds(self, kind: Kind) -> Bool { self is :piece(piece) and piece.kind() == kind }
 
 pub data Placement { square: Square, piece: Piece }

@@ -1,15 +1,56 @@
-// A Session runs the view with no terminal.
+// A Session runs the view with no terminal. Room 1's window is at A5, and its dog lies at K1.
+import ./floor
+import ./pictures { square }
 
-// Returns the text on the screen after these keys are typed.
-fn screen_after(keys: Str) -> Text {
-  var app = App.new(), session = ui.Session.new((80, 24))
+fn render(edit app: App, keys: Str, size: (Int, Int) = (80, 24)) -> Text {
+  var session = ui.Session.new(size)
   session.send_keys(keys)
   frame = session.render((edit provider) => with ui.View = edit provider { show(edit app) })
   frame.text()
 }
 
+fn screen_after(keys: Str) -> Text {
+  var app = App.new(1)
+  render(edit app, keys)
+}
+
+fn app_after(keys: Str) -> App {
+  var app = App.new(1)
+  _ = render(edit app, keys)
+  app
+}
+
+fn tile_after(keys: Str, name: Str) -> floor.Tile {
+  app_after(keys).game.room.tiles.at(square(name))
+}
+
 test "arrows and letters move the cursor, which stops at the walls" {
-  expect screen_after("").contains("A1")
-  expect screen_after("\x1b[C\x1b[Bds").contains("C3")
-  expect screen_after("wwaas").contains("A2")
+  expect screen_after("").contains("A5")
+  expect screen_after("\x1b[C\x1b[Bds").contains("C7")
+  expect screen_after("wwwwwwaas").contains("A2")
+}
+
+test "a piece is chosen, turned and put down" {
+  expect tile_after(each("d\r", "d ", "d9\r"), "B5") == :piece(:mirror(:rising))
+  expect tile_after("dr\r", "B5") == :piece(:mirror(:falling))
+  expect tile_after(each("d2\r", "d\t\r"), "B5") == :piece(:filter(:red))
+}
+
+test "Enter on the piece that's held turns it, if it can be turned" {
+  expect tile_after("d\r\r", "B5") == :piece(:mirror(:falling))
+  expect app_after("d2\r\r").game.turns() == 1
+}
+
+test "a piece goes back by lifting, undoing or starting again" {
+  expect tile_after("d\r" + each("x", "\x7f", "u", "zzc"), "B5") == :empty
+}
+
+test "only putting, lifting and waiting take a turn" {
+  expect app_after("d2r1\t\rxz.").game.turns() == 4
+}
+
+test "a refusal is explained until the next key" {
+  expect screen_after("2\rd\r").contains("You have none of those left.")
+  expect not screen_after("2\rd\rd").contains("You have none of those left.")
+  expect screen_after("u").contains("There's nothing to undo.")
 }
