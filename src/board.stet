@@ -201,7 +201,8 @@ fn draw_dog(edit frame: Frame, room: Room) {
   frame.put(x - 1, y, "u.u", palette.dog)
   frame.put(x + 2, y - 1, "z", palette.near_dog)
   if room.next_step is some(heading) and not room.is_won() {
-    run = Run { text: " {arrow(heading)} ", style: palette.dog }
+    style = if room.will_waiting_wake_dog() { palette.alarm } else { palette.dog }
+    run = Run { text: " {arrow(heading)} ", style }
     put_at(edit frame, room.dog_after_turn().square, run)
   }
 }

@@ -8,6 +8,8 @@ pub const night: tui.Color = :numbered(233)
 pub const carpet: tui.Color = :numbered(235)
 
 pub const plain = Style { color: :numbered(252), background: night }
+pub const muted = Style { color: :numbered(245), background: night }
+pub const triumph = Style { color: :numbered(16), background: :numbered(120), bold: true }
 pub const title = Style { color: :numbered(222), background: night, bold: true }
 pub const wall = Style { color: :numbered(250), background: :numbered(239) }
 pub const bare_floor = Style { color: :numbered(240), background: carpet }

@@ -147,6 +147,11 @@ fn return_to_tray(edit tiles: Floor, edit tray: List<Kind>, square: Square) {
   }
 }
 
+pub fn Room.will_waiting_wake_dog(self) -> Bool {
+  next = @after(:wait) catch _ { return false }
+  next.is_dog_awake()
+}
+
 // Returns the room after all of these moves, or none if one is refused.
 pub fn Room.after_all(self, moves: [Move]) -> Room? {
   var room = self

@@ -5,6 +5,22 @@ import ./app { App }
 import ./board
 import ./grid { Heading }
 import ./palette
+import ./panel { Line, line }
+
+const width = board.width + 2 + panel.width
+const height = board.height + 5
+
+const key_help: List<List<(Str, Str)>> = [
+  [
+    ("Arrows", "move"),
+    ("1-9", "choose"),
+    ("r", "rotate"),
+    ("Enter", "put"),
+    ("x", "lift"),
+    ("z", "wait"),
+  ],
+  [("u", "undo"), ("c", "clear"), ("q", "quit")],
+]
 
 table cursor_keys(heading: Heading) -> (tui.Key, tui.Key) {
   :north => (:up, :char('w'))
@@ -32,13 +48,49 @@ pub fn show(edit app: App) {
   if ui.is_pressed(:char('u')) { app.undo() }
   if ui.is_pressed(:char('c')) { app.restart() }
   if ui.is_pressed(:char('q')) { ui.quit() }
-  ui.canvas((edit frame) => draw(edit frame, app))
+  ui.canvas((edit frame) => draw_centered(edit frame, app))
 }
 
-fn draw(edit frame: Frame, app: App) {
+fn draw_centered(edit frame: Frame, app: App) {
+  paint_background(edit frame)
+  if frame.columns < width or frame.rows < height {
+    frame.put(0, 0, "Please enlarge the window", palette.plain)
+    return frame.put(0, 1, "to {width}×{height}, or press q.", palette.plain)
+  }
+
+  frame.put_frame((frame.columns - width) / 2, (frame.rows - height) / 2, draw(app))
+}
+
+fn paint_background(edit frame: Frame) {
   for y in 0..frame.rows { frame.put(0, y, " ".repeat(frame.columns), palette.plain) }
+}
+
+fn draw(app: App) -> Frame {
+  var frame = Frame.new((width, height))
+  paint_background(edit frame)
   frame.put(1, 0, "Sunbeams and a Sleeping Dog", palette.title)
+  frame.put(board.width + 2, 0, "Room {app.game.puzzle.number}", palette.muted)
+  turns = app.game.turns().with_noun("turn", "turns")
+  frame.put(board.width - turns.size, 0, turns, palette.muted)
   frame.put_frame(0, 1, board.draw(app.game.room, app.cursor))
-  frame.put(1, board.height + 1, app.cursor.name(), palette.plain)
-  frame.put(1, board.height + 2, app.notice, palette.title)
+  for y, runs in panel.lines(app) { frame.put_row(board.width + 2, 1 + y, runs) }
+
+  footer = [line(panel.describe(app.game.room, app.cursor)), message(app)]
+    + key_help.map(keys => help_line(keys))
+  for y, runs in footer { frame.put_row(1, 1 + board.height + y, runs) }
+  frame
+}
+
+fn message(app: App) -> Line {
+  if app.game.room.is_dog_awake() {
+    line(" The light woke the dog! Press u to undo, or c to start again. ", palette.alarm)
+  } else if app.game.room.is_won() {
+    line(" Every ornament glows, and the dog sleeps on. ", palette.triumph)
+  } else {
+    line(app.notice, palette.title)
+  }
+}
+
+fn help_line(keys: [(Str, Str)]) -> Line {
+  keys.flat_map(((key, action)) => line(key) + line(" {action}   ", palette.muted))
 }

@@ -54,3 +54,17 @@ test "a refusal is explained until the next key" {
   expect not screen_after("2\rd\rd").contains("You have none of those left.")
   expect screen_after("u").contains("There's nothing to undo.")
 }
+
+test "the tray shows what's held and what's left" {
+  expect screen_after("").contains(">1  /  mirror ×2")
+  expect screen_after("d\r2").contains(" 1  /  mirror ×1")
+  expect screen_after("d\r2").contains(">2 ▌r▐ red filter ×1")
+}
+
+test "a window that's too small says so, and one of any size can be drawn" {
+  var app = App.new(1)
+  size = (each(0, 1, 79, 80, 200), each(0, 1, 23, 24, 60))
+  screen = render(edit app, "", size)
+  expect screen.contains("Sunbeams") == (size.0 >= 80 and size.1 >= 24)
+  if size == (79, 24) { expect screen.contains("to 80×24") }
+}
