@@ -1,12 +1,18 @@
 // One room in play, with the turns so far.
 import ./puzzle { Puzzle }
 import ./room { Move, Room }
+import ./solver
+
+pub type Hint = play(Move) | undo
 
 pub type Game {
   pub readonly puzzle: Frozen<Puzzle>,
   pub readonly room: Room,
   // The room before each turn. They're shared, since the screen copies the game at every key.
   past: List<Frozen<Room>> = [],
+  // What's left of the moves that the last hint came from. It's kept while the player follows it,
+  // so that hints can't go back and forth between two ways of winning.
+  plan: List<Move> = [],
 }
 
 pub fn Game.new(take puzzle: Puzzle) -> Game {
@@ -21,15 +27,36 @@ pub fn Game.play(edit self, move: Move) {
 
   next = @room.after(move)
   @past.push(Frozen.of(replace(edit @room, next)))
+  if @plan.first() == move { _ = @plan.remove(0) } else { @plan.clear() }
 }
 
 // Returns false if there's no turn to take back.
 pub fn Game.undo(edit self) -> Bool {
   @room = @past.pop() else return false
+  @plan.clear()
   true
 }
 
 pub fn Game.restart(edit self) {
   @room = @puzzle.start
   @past.clear()
+  @plan.clear()
+}
+
+// Returns the first move of a way to win, or says to undo if none is found. Undoing leads back to
+// the start, where one is known. Returns none once the room is won.
+pub fn Game.hint(edit self) -> Hint? {
+  claim (result is none) == (old @room).is_won()
+  claim @room == old @room
+
+  if @room.is_won() { return none }
+  if @plan.is_empty() { @plan = @find_plan() else return :undo }
+  :play(@plan[0])
+}
+
+fn Game.find_plan(self) -> List<Move>? {
+  if @past.is_empty() { return @puzzle.solution }
+  if @room.is_dog_awake() { return none }
+  if solver.winning_move(@room) is some(move) { return [move] }
+  solver.solve(@room, @puzzle.goal)
 }

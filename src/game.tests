@@ -1,3 +1,6 @@
+import random { Rng }
+import ./grid
+
 test "undo takes back each turn in order, even the winning one" {
   var current = Game(Puzzle(3)), seen = List<Room>()
   for move in copy current.puzzle.solution {
@@ -21,4 +24,59 @@ test "starting again puts everything back" {
   for move in copy current.puzzle.solution[..5] { current.play(move) }
   current.restart()
   expect current.room == current.puzzle.start and current.turns() == 0
+}
+
+// Follows the hints to a win, and returns them.
+fn follow_hints(edit current: Game) -> List<Hint> {
+  var hints = List<Hint>()
+  while current.hint() is some(hint) {
+    expect current.hint() == hint and hints.size < 100
+    hints.push(hint)
+    match hint {
+      :play(move) => current.play(move)
+      :undo => expect current.undo()
+    }
+  }
+
+  expect current.room.is_won()
+  hints
+}
+
+// Mostly puts a piece in the light, since one in the shade changes little.
+fn random_move(room: Room, edit rng: Rng) -> Move {
+  if rng.below(4) == 0 { return :wait }
+  if rng.below(4) == 0 and rng.choice(room.tiles.layout()) is some(placed) {
+    return :lift(placed.square)
+  }
+
+  lit = grid.all_squares.filter(square => room.beams.color_at(square) != :dark)
+  square = rng.choice(if rng.below(5) == 0 { grid.all_squares } else { lit }) else panic("no light")
+  piece = rng.choice(room.all_pieces().flat_map(kind => kind.pieces())) else panic("no pieces")
+  :put(square, piece)
+}
+
+test "from the start, the hints are the known solution" {
+  var current = Game(Puzzle(each(1..=9)))
+  expect follow_hints(edit current) == current.puzzle.solution.map(move => Hint.play(move))
+}
+
+test "following the hints wins after any mix of hints, blunders and undos" (seed: Int) {
+  set_time_limit(120s)
+  var rng = random.new(seed)
+  var current = Game(Puzzle(rng.between(1, 13)))
+  for _ in 0..rng.below(40) {
+    match rng.below(10) {
+      0 => _ = current.undo()
+      1..=3 => if current.hint() is some(:play(move)) { current.play(move) }
+      else => current.play(random_move(current.room, edit rng)) catch _ {}
+    }
+  }
+
+  _ = follow_hints(edit current)
+}
+
+test "a hint carries on from a stray piece, and doesn't ask to undo it" {
+  var current = Game(Puzzle(1))
+  current.play(:put(grid.Square { column: 11, row: 7 }, :filter(:yellow)))
+  expect not follow_hints(edit current).has(:undo)
 }

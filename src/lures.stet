@@ -15,7 +15,7 @@ type Search { room: read Room, owned: List<Kind>, near_dog: List<Square> }
 
 // Each lure starts from a floor with no pieces on it.
 pub fn find(room: Room) -> List<List<Placement>> {
-  owned = room.tray + room.tiles.layout().map(placed => placed.piece.kind())
+  owned = room.all_pieces()
   search = Search { room, owned, near_dog: room.sleeper.squares_in_reach(room.tiles) }
   var found = List<List<Placement>>()
   search.follow(room.sunbeam, Route {}, edit found)

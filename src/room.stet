@@ -101,6 +101,11 @@ pub fn Room.refusal(self, move: Move) -> Refusal? {
   none
 }
 
+// The player's pieces, in the tray or on the floor.
+pub fn Room.all_pieces(self) -> List<Kind> {
+  @tray + @tiles.layout().map(placed => placed.piece.kind())
+}
+
 // How many pieces of a kind the player has, in the tray or on the floor.
 pub spec fn Room.owned(self, kind: Kind) -> Int {
   @tray.count(each => each == kind) + @tiles.tiles.count(tile => tile.holds(kind))

@@ -3,6 +3,7 @@
 // first.
 import ./dog { Dog }
 import ./floor { Placement }
+import ./grid
 import ./lures
 import ./room { Move, Room }
 
@@ -18,9 +19,28 @@ pub fn solve(start: Room, goal: [Placement]) -> List<Move>? {
   claim if result is some(moves) { start.is_won_by(moves) }
 
   found = try search(start, goal)
-  moves = without_needless_moves(start, found)
+  moves = with_plain_waits(start, without_needless_moves(start, found))
   if not start.is_won_by(moves) { panic("the search only plays moves that the rules allow") }
   moves
+}
+
+// Returns a move that wins at once. A player who has nearly won in a way of their own shouldn't be
+// told to take it all apart.
+pub fn winning_move(start: Room) -> Move? {
+  claim if result is some(move) { start.is_won_by([move]) }
+
+  pieces = Set.of(start.all_pieces()).keys().flat_map(kind => kind.pieces())
+  var moves: List<Move> = [:wait]
+  for square in grid.all_squares {
+    moves.push(:lift(square))
+    for piece in pieces { moves.push(:put(square, piece)) }
+  }
+
+  for move in moves {
+    if start.is_won_by([move]) { return move }
+  }
+
+  none
 }
 
 fn search(start: Room, goal: [Placement]) -> List<Move>? {
@@ -119,4 +139,17 @@ fn without_needless_moves(start: Room, take found: List<Move>) -> List<Move> {
   }
 
   moves
+}
+
+// Once a lift has been dropped, a later move may put a piece where it already stands. That's a
+// wait.
+fn with_plain_waits(start: Room, moves: [Move]) -> List<Move> {
+  var current = start, result = List<Move>()
+  for move in moves {
+    is_idle = move is :put(square, piece) and current.tiles.at(square) == :piece(piece)
+    result.push(if is_idle { :wait } else { move })
+    current = current.after(move) catch _ { panic("these moves have been played before") }
+  }
+
+  result
 }

@@ -40,3 +40,14 @@ test "it coaxes the dog out of a passage in stages, with a filter or a prism" {
 test "it finds nothing if no piece makes red light" {
   expect solve(room_of(passage, [:mirror, :mirror, :filter(:blue)]), mirror_at("F1")) is none
 }
+
+test "a move that wins at once is found, whether it puts or lifts" {
+  expect winning_move(room_of(["=../", "...W"], [])) == :put(square("D1"), :mirror(:falling))
+  expect winning_move(room_of(["=g.W"], [])) == :lift(square("B1"))
+  expect winning_move(room_of(["=...", "...G"], [:mirror])) is none
+}
+
+test "putting a piece where it already stands is called waiting" {
+  put: Move = :put(square("C1"), :mirror(:falling))
+  expect with_plain_waits(room_of(["=..", "G"], [:mirror]), [put, put]) == [put, :wait]
+}
