@@ -1,5 +1,5 @@
 // What the player is doing, apart from how it's drawn.
-import ./floor { Kind, Piece }
+import ./floor { Kind, Piece, Placement }
 import ./game { Game }
 import ./grid { Heading, Square }
 import ./puzzle { Puzzle, RoomNumber }
@@ -11,7 +11,7 @@ pub type App {
   // One piece of each kind that this room has, turned as it would be put down.
   pub readonly slots: List<Piece>,
   pub readonly chosen_slot: Size = 0,
-  // Why the last key did nothing, or else empty.
+  // A hint, or why the last key did nothing, or else empty.
   pub readonly notice: Text = "",
 }
 
@@ -79,4 +79,36 @@ pub fn App.undo(edit self) {
 pub fn App.restart(edit self) {
   @notice.clear()
   @game.restart()
+}
+
+// Readies the cursor and the held piece too, so that one key takes the advice.
+pub fn App.show_hint(edit self) {
+  hint = @game.hint() else return
+  advice: Text = match hint {
+    :play(:put(square, piece)) => {
+      @cursor = square
+      @hold(piece)
+      "put {piece.title()} on {square.name()}, {@purpose(square, piece)}. Press Enter."
+    }
+    :play(:lift(square)) => {
+      @cursor = square
+      "lift the piece on {square.name()}. Press x."
+    }
+    :play(:wait) => "let the dog take its step. Press z."
+    :undo => "take back your last turn. Press u."
+  }
+
+  @notice = "Hint: {advice}"
+}
+
+fn App.hold(edit self, piece: Piece) {
+  slot = @slots.find_where(each => each.kind() == piece.kind())
+  @chosen_slot = slot else panic("each of the room's pieces has a slot")
+  @slots[@chosen_slot] = piece
+}
+
+fn App.purpose(self, square: Square, piece: Piece) -> Str {
+  if @game.room.is_won_by([:put(square, piece)]) { return "to finish" }
+  if @game.puzzle.goal.has(Placement { square, piece }) { return "for the ornaments" }
+  "to coax the dog"
 }

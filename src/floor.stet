@@ -55,6 +55,15 @@ pub fn Piece.turned(self) -> Piece {
   }
 }
 
+pub fn Piece.title(self) -> Text {
+  match self {
+    :mirror(:rising) => "a / mirror"
+    :mirror(:falling) => `a \ mirror`
+    :filter(passed) => "a {passed.name} filter"
+    :prism(tip) => "a prism pointing {tip.name}"
+  }
+}
+
 pub fn Kind.title(self) -> Text {
   match self {
     :mirror => "mirror"

@@ -4,7 +4,6 @@ import ./app { App }
 import ./board
 import ./color { Color, Primary }
 import ./dog
-import ./floor { Piece }
 import ./grid { Square }
 import ./palette
 import ./room { Room }
@@ -74,15 +73,6 @@ fn color_title(shade: Color) -> Text {
   if primaries.size < 2 { shade.name } else { "{shade.name} ({primaries.join(" + ")})" }
 }
 
-pub fn piece_title(piece: Piece) -> Text {
-  match piece {
-    :mirror(:rising) => "a / mirror"
-    :mirror(:falling) => `a \ mirror`
-    :filter(passed) => "a {passed.name} filter"
-    :prism(tip) => "a prism pointing {tip.name}"
-  }
-}
-
 pub fn describe(room: Room, square: Square) -> Text {
   what: Text = match room.tiles.at(square) {
     :empty if square == room.sleeper.square => "the dog"
@@ -92,7 +82,7 @@ pub fn describe(room: Room, square: Square) -> Text {
     :ornament(needs) => "an ornament that needs {color_title(needs)}"
     :piece(:filter(passed)) => "a filter that passes {color_title(passed)}"
     :piece(:prism(tip)) => "a prism (red {tip.left.name}, green {tip.name}, blue {tip.right.name})"
-    :piece(piece) => piece_title(piece)
+    :piece(piece) => piece.title()
   }
 
   shade = room.beams.color_at(square)

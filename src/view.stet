@@ -19,7 +19,7 @@ const key_help: List<List<(Str, Str)>> = [
     ("x", "lift"),
     ("z", "wait"),
   ],
-  [("u", "undo"), ("c", "clear"), ("q", "quit")],
+  [("h", "hint"), ("u", "undo"), ("c", "clear"), ("q", "quit")],
 ]
 
 table cursor_keys(heading: Heading) -> (tui.Key, tui.Key) {
@@ -45,6 +45,7 @@ pub fn show(edit app: App) {
   if ui.is_pressed(:enter) or ui.is_pressed(:char(' ')) { app.put() }
   if ui.is_pressed(:char('x')) or ui.is_pressed(:backspace) or ui.is_pressed(:delete) { app.lift() }
   if ui.is_pressed(:char('z')) or ui.is_pressed(:char('.')) { app.wait() }
+  if ui.is_pressed(:char('h')) { app.show_hint() }
   if ui.is_pressed(:char('u')) { app.undo() }
   if ui.is_pressed(:char('c')) { app.restart() }
   if ui.is_pressed(:char('q')) { ui.quit() }

@@ -68,3 +68,32 @@ test "a window that's too small says so, and one of any size can be drawn" {
   expect screen.contains("Sunbeams") == (size.0 >= 80 and size.1 >= 24)
   if size == (79, 24) { expect screen.contains("to 80×24") }
 }
+
+test "a hint points to a square and says why, and takes no turn" {
+  expect screen_after("h").contains("Hint: put a red filter on A5, to coax the dog. Press Enter.")
+  expect screen_after("h\rh").contains("C5: the floor")
+  expect app_after("hhh").game.turns() == 0
+}
+
+// Presses the key that each hint names, until the room is won.
+fn win_by_hints(edit app: App) {
+  for _ in 0..200 {
+    screen = render(edit app, "h")
+    if screen.contains("Every ornament glows") { return }
+    (_, some(advice)) = screen.cut_text("Press ") else panic("the hint names no key")
+    _ = render(edit app, if advice.starts_with("Enter") { "\r" } else { advice[..1] })
+  }
+
+  panic("the hints didn't win")
+}
+
+const playing_keys = "wasdwasd1234\tr\r\r\r\rxzzuh"
+
+test "whatever was typed before, doing as the hints say wins" (choices: List<u8>, number: u8) {
+  set_time_limit(120s)
+  var app = App.new(1 + number % 9), keys = ""
+  for choice in choices { keys.push(playing_keys[choice % playing_keys.size]) }
+  _ = render(edit app, keys)
+  win_by_hints(edit app)
+  expect app.game.room.is_won()
+}
