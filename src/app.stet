@@ -30,6 +30,15 @@ fn tray_order(kind: Kind) -> Int {
   }
 }
 
+// Goes this many rooms forward, or back if it's negative.
+pub fn App.change_room(edit self, offset: Int) {
+  if @game.puzzle.number.checked_add(offset) is some(sum) and RoomNumber.of(sum) is some(number) {
+    self = App(number)
+  } else {
+    @notice = "There's no room beyond this one."
+  }
+}
+
 pub fn App.held_piece(self) -> Piece { @slots[@chosen_slot] }
 
 pub fn App.move_cursor(edit self, heading: Heading) {

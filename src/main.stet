@@ -7,18 +7,26 @@ import screen_io { ScreenIo }
 import terminal
 import extra/term_ui as ui
 import ./app { App }
+import ./puzzle { RoomNumber }
 import ./view
 
 // Light the ornaments with mirrors, filters and prisms, without waking the dog.
-data Options is cli.Cli {}
+data Options {
+  room: RoomNumber = 1,  // start in room N
+}
+
+Options is cli.Cli {}
 
 // How long the program has to finish after a signal such as SIGTERM.
 const time_to_stop = 5s
 
+// The game is played by single keys, so Esc and a letter are two of them.
+const screen_options = ui.Options { uses_mouse: false, uses_alt: false }
+
 // Takes over the terminal, runs the view until it ends, and then puts the terminal back.
 fn run_on_screen(edit app: App) -> ui.Ending {
   (ending, received) = terminal.full_screen(time_to_stop, screen => with ScreenIo = screen.io() {
-    ui.run(edit app, (edit draft, edit provider) => with ui.View = edit provider {
+    ui.run(edit app, screen_options, (edit draft, edit provider) => with ui.View = edit provider {
       view.show(edit draft)
     })
   })
@@ -29,14 +37,17 @@ fn run_on_screen(edit app: App) -> ui.Ending {
 }
 
 fn main() -> u8 {
-  _ = cli.read<Options>("sunbeams") catch e { return cli.report(e) }
-  var app = App.new(1)
+  options = cli.read<Options>("sunbeams") catch e { return cli.report(e) }
+  var app = App.new(options.room)
   ending = run_on_screen(edit app) catch e {
     return io.report(1, "sunbeams: can't use the terminal: {e}")
   }
 
   match ending {
-    :quit => 0
+    :quit => {
+      Console.print("To come back to that room, add --room {app.game.puzzle.number}")
+      0
+    }
     :interrupted => 130  // as a shell reports Ctrl-C
   }
 }

@@ -36,3 +36,15 @@ test "it says so if there's no terminal" {
   Terminal.attached = false
   expect main() == 1 and Log.lines.any(line => line.contains("can't use the terminal"))
 }
+
+test "it starts in the room that's asked for, and says where it stopped" {
+  run_as_written()
+  Env.arguments = ["--room", "7"]
+  Stdin.after(1s, "nq")
+  expect main() == 0 and Stdout.out.ends_with("To come back to that room, add --room 8\n")
+}
+
+test "a room that doesn't exist is refused" {
+  Env.arguments = ["--room", each("0", "-1", "two", "9223372036854775808")]
+  expect main() == 2 and Terminal.mode is :normal
+}

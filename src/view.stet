@@ -19,7 +19,7 @@ const key_help: List<List<(Str, Str)>> = [
     ("x", "lift"),
     ("z", "wait"),
   ],
-  [("h", "hint"), ("u", "undo"), ("c", "clear"), ("q", "quit")],
+  [("h", "hint"), ("u", "undo"), ("c", "clear"), ("n p", "next, previous room"), ("q", "quit")],
 ]
 
 table cursor_keys(heading: Heading) -> (tui.Key, tui.Key) {
@@ -48,6 +48,8 @@ pub fn show(edit app: App) {
   if ui.is_pressed(:char('h')) { app.show_hint() }
   if ui.is_pressed(:char('u')) { app.undo() }
   if ui.is_pressed(:char('c')) { app.restart() }
+  if ui.is_pressed(:char('n')) { app.change_room(1) }
+  if ui.is_pressed(:char('p')) { app.change_room(-1) }
   if ui.is_pressed(:char('q')) { ui.quit() }
   ui.canvas((edit frame) => draw_centered(edit frame, app))
 }
@@ -86,7 +88,10 @@ fn message(app: App) -> Line {
   if app.game.room.is_dog_awake() {
     line(" The light woke the dog! Press u to undo, or c to start again. ", palette.alarm)
   } else if app.game.room.is_won() {
-    line(" Every ornament glows, and the dog sleeps on. ", palette.triumph)
+    line(
+      " Every ornament glows, and the dog sleeps on. Press n for the next room. ",
+      palette.triumph,
+    )
   } else {
     line(app.notice, palette.title)
   }

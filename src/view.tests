@@ -97,3 +97,10 @@ test "whatever was typed before, doing as the hints say wins" (choices: List<u8>
   win_by_hints(edit app)
   expect app.game.room.is_won()
 }
+
+test "n and p change rooms, as far as there are any" {
+  expect screen_after("\rnnp").contains("Room 2") and app_after("\rn").game.turns() == 0
+  expect screen_after("p").contains("There's no room beyond this one.")
+  var last = App.new(Int.max_value())
+  expect render(edit last, "n").contains("There's no room beyond this one.")
+}
