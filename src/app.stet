@@ -13,6 +13,7 @@ pub type App {
   pub readonly chosen_slot: Size = 0,
   // A hint, or why the last key did nothing, or else empty.
   pub readonly notice: Text = "",
+  pub is_reading_guide: Bool = false,
 }
 
 pub fn App.new(number: RoomNumber) -> App {

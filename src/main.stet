@@ -12,7 +12,7 @@ import ./view
 
 // Light the ornaments with mirrors, filters and prisms, without waking the dog.
 data Options {
-  room: RoomNumber = 1,  // start in room N
+  room: RoomNumber?,  // skip the rules, and start in room N
 }
 
 Options is cli.Cli {}
@@ -38,7 +38,8 @@ fn run_on_screen(edit app: App) -> ui.Ending {
 
 fn main() -> u8 {
   options = cli.read<Options>("sunbeams") catch e { return cli.report(e) }
-  var app = App.new(options.room)
+  var app = App.new(options.room else 1)
+  app.is_reading_guide = options.room is none
   ending = run_on_screen(edit app) catch e {
     return io.report(1, "sunbeams: can't use the terminal: {e}")
   }

@@ -4,6 +4,7 @@ import extra/tui { Frame }
 import ./app { App }
 import ./board
 import ./grid { Heading }
+import ./guide
 import ./palette
 import ./panel { Line, line }
 
@@ -19,7 +20,14 @@ const key_help: List<List<(Str, Str)>> = [
     ("x", "lift"),
     ("z", "wait"),
   ],
-  [("h", "hint"), ("u", "undo"), ("c", "clear"), ("n p", "next, previous room"), ("q", "quit")],
+  [
+    ("h", "hint"),
+    ("u", "undo"),
+    ("c", "clear"),
+    ("n p", "next, previous room"),
+    ("?", "rules"),
+    ("q", "quit"),
+  ],
 ]
 
 table cursor_keys(heading: Heading) -> (tui.Key, tui.Key) {
@@ -31,6 +39,22 @@ table cursor_keys(heading: Heading) -> (tui.Key, tui.Key) {
 
 // This runs again after every key, so it changes the state only inside a handler.
 pub fn show(edit app: App) {
+  if ui.is_pressed(:char('q')) { ui.quit() }
+  if app.is_reading_guide { handle_guide_keys(edit app) } else { handle_game_keys(edit app) }
+  ui.canvas((edit frame) => draw_centered(edit frame, app))
+}
+
+// Keys with Ctrl are left alone, so that Ctrl-C and Ctrl-Z still work.
+fn handle_guide_keys(edit app: App) {
+  ui.intercept_keys(event => {
+    :key(key, :plain) = event else return false
+    if key == :char('q') { return false }
+    app.is_reading_guide = false
+    true
+  })
+}
+
+fn handle_game_keys(edit app: App) {
   for heading in Heading.all {
     (arrow, letter) = cursor_keys(heading)
     if ui.is_pressed(arrow) or ui.is_pressed(letter) { app.move_cursor(heading) }
@@ -50,8 +74,7 @@ pub fn show(edit app: App) {
   if ui.is_pressed(:char('c')) { app.restart() }
   if ui.is_pressed(:char('n')) { app.change_room(1) }
   if ui.is_pressed(:char('p')) { app.change_room(-1) }
-  if ui.is_pressed(:char('q')) { ui.quit() }
-  ui.canvas((edit frame) => draw_centered(edit frame, app))
+  if ui.is_pressed(:char('?')) { app.is_reading_guide = true }
 }
 
 fn draw_centered(edit frame: Frame, app: App) {
@@ -72,6 +95,16 @@ fn draw(app: App) -> Frame {
   var frame = Frame.new((width, height))
   paint_background(edit frame)
   frame.put(1, 0, "Sunbeams and a Sleeping Dog", palette.title)
+  if app.is_reading_guide {
+    for y, runs in guide.lines() { frame.put_row(1, 2 + y, runs) }
+  } else {
+    draw_game(edit frame, app)
+  }
+
+  frame
+}
+
+fn draw_game(edit frame: Frame, app: App) {
   frame.put(board.width + 2, 0, "Room {app.game.puzzle.number}", palette.muted)
   turns = app.game.turns().with_noun("turn", "turns")
   frame.put(board.width - turns.size, 0, turns, palette.muted)
@@ -81,7 +114,6 @@ fn draw(app: App) -> Frame {
   footer = [line(panel.describe(app.game.room, app.cursor)), message(app)]
     + key_help.map(keys => help_line(keys))
   for y, runs in footer { frame.put_row(1, 1 + board.height + y, runs) }
-  frame
 }
 
 fn message(app: App) -> Line {

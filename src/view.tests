@@ -104,3 +104,8 @@ test "n and p change rooms, as far as there are any" {
   var last = App.new(Int.max_value())
   expect render(edit last, "n").contains("There's no room beyond this one.")
 }
+
+test "? shows the rules, and the key that closes them does nothing else" {
+  expect screen_after("?").contains("Press any key to play.")
+  expect screen_after("?" + each("\r", "d", "?", "\x1b")) == screen_after("")
+}

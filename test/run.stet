@@ -26,9 +26,17 @@ fn main() {
   :started(child) = exec.start(program, options) else panic("it didn't start")
   terminal = Exec.stream(child, :input) else panic("it has no terminal")
   var screen = tui.Pane.new(80, 24, 0)
-  wait_for(terminal, edit screen, "A5")
-  terminal.add("d".bytes)
-  wait_for(terminal, edit screen, "B5")
+  wait_for(terminal, edit screen, "Press any key")
+  terminal.add(" ".bytes)
+  wait_for(terminal, edit screen, "0 of 3 lit")
+
+  // These keys lure the dog off with a red beam, take the lure apart, and light the ornaments.
+  terminal.add("2\rdd1\rwww\r".bytes)
+  wait_for(terminal, edit screen, "Next: south to K2")
+  terminal.add("xsssxaaxdddd\rww3\rww1\r".bytes)
+  wait_for(terminal, edit screen, "Every ornament glows")
+  terminal.add("n".bytes)
+  wait_for(terminal, edit screen, "Room 2")
   terminal.add("q".bytes)
 
   // Read to the end, since it can't end while the terminal's buffer is full.
