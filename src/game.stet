@@ -5,11 +5,14 @@ import ./solver
 
 pub type Hint = play(Move) | undo
 
+type Snapshot { room: Room, turns: Size }
+
 pub type Game {
   pub readonly puzzle: Frozen<Puzzle>,
   pub readonly room: Room,
-  // The room before each turn. They're shared, since the screen copies the game at every key.
-  past: List<Frozen<Room>> = [],
+  pub readonly turns: Size = 0,
+  // What each undo goes back to. They're shared, since the screen copies the game at every key.
+  past: List<Frozen<Snapshot>> = [],
   // What's left of the moves that the last hint came from. It's kept while the player follows it,
   // so that hints can't go back and forth between two ways of winning.
   plan: List<Move> = [],
@@ -19,27 +22,32 @@ pub fn Game.new(take puzzle: Puzzle) -> Game {
   Game { room: puzzle.start, puzzle: Frozen.of(puzzle) }
 }
 
-pub fn Game.turns(self) -> Size { @past.size }
-
 pub fn Game.play(edit self, move: Move) {
   claim if succeeds { @room.sleeper == (old @room).dog_after_turn() }
   claim if fails { identical(self, old self) }
 
   next = @room.after(move)
-  @past.push(Frozen.of(replace(edit @room, next)))
+  @advance(next, @turns + 1)
   if @plan.first() == move { _ = @plan.remove(0) } else { @plan.clear() }
 }
 
-// Returns false if there's no turn to take back.
+fn Game.advance(edit self, take next: Room, turns: Size) {
+  @past.push(Frozen.of(Snapshot { room: replace(edit @room, next), turns: @turns }))
+  @turns = turns
+}
+
+// Returns false if there's nothing to take back.
 pub fn Game.undo(edit self) -> Bool {
-  @room = @past.pop() else return false
+  earlier = @past.pop() else return false
+  (@room, @turns) = (earlier.room, earlier.turns)
   @plan.clear()
   true
 }
 
+// This can be undone too, since it's only one slip of the finger.
 pub fn Game.restart(edit self) {
-  @room = @puzzle.start
-  @past.clear()
+  if @turns == 0 { return }
+  @advance(@puzzle.start, 0)
   @plan.clear()
 }
 
@@ -55,7 +63,7 @@ pub fn Game.hint(edit self) -> Hint? {
 }
 
 fn Game.find_plan(self) -> List<Move>? {
-  if @past.is_empty() { return @puzzle.solution }
+  if @turns == 0 { return @puzzle.solution }
   if @room.is_dog_awake() { return none }
   if solver.winning_move(@room) is some(move) { return [move] }
   solver.solve(@room, @puzzle.goal)

@@ -8,7 +8,7 @@ test "undo takes back each turn in order, even the winning one" {
     current.play(move)
   }
 
-  expect current.room.is_won() and current.turns() == seen.size
+  expect current.room.is_won() and current.turns == seen.size
   for _, earlier in reverse seen { expect current.undo() and current.room == earlier }
   expect not current.undo()
 }
@@ -16,14 +16,17 @@ test "undo takes back each turn in order, even the winning one" {
 test "a refused move doesn't take a turn" {
   var current = Game(Puzzle(1))
   expect current.play(:lift(current.room.sleeper.square)) fails :nothing_to_lift
-  expect current.turns() == 0
+  expect current.turns == 0
 }
 
-test "starting again puts everything back" {
+test "starting again puts everything back, and can be undone" {
   var current = Game(Puzzle(3))
   for move in copy current.puzzle.solution[..5] { current.play(move) }
+  before = copy current.room
   current.restart()
-  expect current.room == current.puzzle.start and current.turns() == 0
+  current.restart()
+  expect current.room == current.puzzle.start and current.turns == 0
+  expect current.undo() and current.room == before and current.turns == 5
 }
 
 // Follows the hints to a win, and returns them.

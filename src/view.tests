@@ -38,7 +38,7 @@ test "a piece is chosen, turned and put down" {
 
 test "Enter on the piece that's held turns it, if it can be turned" {
   expect tile_after("d\r\r", "B5") == :piece(:mirror(:falling))
-  expect app_after("d2\r\r").game.turns() == 1
+  expect app_after("d2\r\r").game.turns == 1
 }
 
 test "a piece goes back by lifting, undoing or starting again" {
@@ -46,7 +46,7 @@ test "a piece goes back by lifting, undoing or starting again" {
 }
 
 test "only putting, lifting and waiting take a turn" {
-  expect app_after("d2r1\t\rxz.").game.turns() == 4
+  expect app_after("d2r1\t\rxz.").game.turns == 4
 }
 
 test "a refusal is explained until the next key" {
@@ -72,7 +72,7 @@ test "a window that's too small says so, and one of any size can be drawn" {
 test "a hint points to a square and says why, and takes no turn" {
   expect screen_after("h").contains("Hint: put a red filter on A5, to coax the dog. Press Enter.")
   expect screen_after("h\rh").contains("C5: the floor")
-  expect app_after("hhh").game.turns() == 0
+  expect app_after("hhh").game.turns == 0
 }
 
 // Presses the key that each hint names, until the room is won.
@@ -87,7 +87,7 @@ fn win_by_hints(edit app: App) {
   panic("the hints didn't win")
 }
 
-const playing_keys = "wasdwasd1234\tr\r\r\r\rxzzuh"
+const playing_keys = "wasdwasd1234\tr\r\r\r\rxzzuhc"
 
 test "whatever was typed before, doing as the hints say wins" (choices: List<u8>, number: u8) {
   set_time_limit(120s)
@@ -99,7 +99,7 @@ test "whatever was typed before, doing as the hints say wins" (choices: List<u8>
 }
 
 test "n and p change rooms, as far as there are any" {
-  expect screen_after("\rnnp").contains("Room 2") and app_after("\rn").game.turns() == 0
+  expect screen_after("\rnnp").contains("Room 2") and app_after("\rn").game.turns == 0
   expect screen_after("p").contains("There's no room beyond this one.")
   var last = App.new(Int.max_value())
   expect render(edit last, "n").contains("There's no room beyond this one.")
