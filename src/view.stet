@@ -40,8 +40,15 @@ table cursor_keys(heading: Heading) -> (tui.Key, tui.Key) {
 // This runs again after every key, so it changes the state only inside a handler.
 pub fn show(edit app: App) {
   if ui.is_pressed(:char('q')) { ui.quit() }
-  if app.is_reading_guide { handle_guide_keys(edit app) } else { handle_game_keys(edit app) }
-  ui.canvas((edit frame) => draw_centered(edit frame, app))
+  ui.with_size((columns, rows) => {
+    // No turn is played while the dog's next move can't be seen.
+    if columns < width or rows < height {
+      return ui.text("Please enlarge the window to {width}×{height}, or press q.")
+    }
+
+    if app.is_reading_guide { handle_guide_keys(edit app) } else { handle_game_keys(edit app) }
+    ui.canvas((edit frame) => draw_centered(edit frame, app))
+  })
 }
 
 // Keys with Ctrl are left alone, so that Ctrl-C and Ctrl-Z still work.
@@ -79,12 +86,9 @@ fn handle_game_keys(edit app: App) {
 
 fn draw_centered(edit frame: Frame, app: App) {
   paint_background(edit frame)
-  if frame.columns < width or frame.rows < height {
-    frame.put(0, 0, "Please enlarge the window", palette.plain)
-    return frame.put(0, 1, "to {width}×{height}, or press q.", palette.plain)
-  }
 
-  frame.put_frame((frame.columns - width) / 2, (frame.rows - height) / 2, draw(app))
+  // Just after the window has shrunk, the frame may be smaller than the game.
+  frame.put_frame(max(frame.columns - width, 0) / 2, max(frame.rows - height, 0) / 2, draw(app))
 }
 
 fn paint_background(edit frame: Frame) {

@@ -61,11 +61,12 @@ test "the tray shows what's held and what's left" {
   expect screen_after("d\r2").contains(">2 ▌r▐ red filter ×1")
 }
 
-test "a window that's too small says so, and one of any size can be drawn" {
+test "a window that's too small says so and takes no turn, whatever its size" {
   var app = App.new(1)
   size = (each(0, 1, 79, 80, 200), each(0, 1, 23, 24, 60))
-  screen = render(edit app, "", size)
-  expect screen.contains("Sunbeams") == (size.0 >= 80 and size.1 >= 24)
+  screen = render(edit app, "z", size)
+  fits = size.0 >= 80 and size.1 >= 24
+  expect screen.contains("Sunbeams") == fits and (app.game.turns == 1) == fits
   if size == (79, 24) { expect screen.contains("to 80×24") }
 }
 
@@ -108,4 +109,13 @@ test "n and p change rooms, as far as there are any" {
 test "? shows the rules, and the key that closes them does nothing else" {
   expect screen_after("?").contains("Press any key to play.")
   expect screen_after("?" + each("\r", "d", "?", "\x1b")) == screen_after("")
+}
+
+test "the game follows the window as it shrinks and grows" {
+  var app = App.new(1), session = ui.Session.new((80, 24))
+  for columns in [80, 40, 100] {
+    session.resize((columns, 24))
+    frame = session.render((edit provider) => with ui.View = edit provider { show(edit app) })
+    expect frame.text().contains("Room 1") == (columns >= 80)
+  }
 }
