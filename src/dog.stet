@@ -23,6 +23,9 @@ pub fn Dog.is_woken_by(self, beams: Light) -> Bool {
 // Returns the square that one step leads to, or none if a wall or anything else is in the way.
 pub fn step_from(tiles: Floor, from: Square, heading: Heading) -> Square? {
   claim if result is some(to) { grid.distance(from, to) == 1 and tiles.at(to) is :empty }
+  claim every to: Square {
+    (result == to) == (from.neighbor(heading) == to and tiles.at(to) is :empty)
+  }
 
   to = try from.neighbor(heading)
   if tiles.is_empty(to) { to } else { none }

@@ -26,6 +26,10 @@ pub fn Square.index(self) -> Int { @row * columns + @column }
 // Returns the next square that way, or none at a wall.
 pub fn Square.neighbor(self, heading: Heading) -> Square? {
   claim if result is some(next) { distance(self, next) == 1 }
+  claim every next: Square {
+    (result == next)
+      == (next.column == @column + heading.across and next.row == @row + heading.down)
+  }
 
   column = try Column.of(@column + heading.across)
   row = try Row.of(@row + heading.down)

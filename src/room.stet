@@ -70,7 +70,7 @@ pub fn Room.ornaments(self) -> List<Ornament> {
 
 pub fn Room.is_won(self) -> Bool {
   claim result
-    == (not @is_dog_awake() and every square in grid.all_squares {
+    == (not @is_dog_awake() and every square: Square {
       if @tiles.at(square) is :ornament(needs) {
         every primary: Primary { needs.has(primary) == @beams.reaches(primary, square) }
       }
