@@ -36,11 +36,11 @@ pub fn lines() -> List<Line> {
     ),
     entry(
       Run { text: "═══", style: red_beam },
-      "Pure red light is warm. The dog shuffles to the nearest red patch within",
+      "Pure red is warm. The dog shuffles to the nearest patch and lies in it.",
     ),
     entry(
       Run { text: " • ", style: palette.near_dog },
-      "{dog.reach} steps, which these dots mark, and lies in it. Move the red to lead it on.",
+      "It feels warmth this far: {dog.reach} steps. Move the red beam to lead it on.",
     ),
     entry(
       Run { text: " → ", style: palette.dog },
@@ -48,7 +48,7 @@ pub fn lines() -> List<Line> {
     ),
     line(""),
     line("Putting a piece down, lifting one and waiting each take a turn. There's no"),
-    line("limit, and undo and hints are free. Enter on a piece like yours rotates it."),
+    line("limit, and undo and hints are free. Putting a piece down again rotates it."),
     line(""),
     line("Press any key to play.", palette.title),
   ]
