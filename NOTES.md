@@ -21,3 +21,18 @@ SPEC.md is a short brief. These are the readings that were chosen, and the owner
 5. The dog wakes when light hits its face, and only then, and I can't win while it's awake.
 6. Every room can be won with the pieces that I'm given, and none without moving the dog.
 7. If I keep following the hints, from any position, I win.
+
+## Other rules that a player would notice
+- A turn is the move and the dog's step together. The light is traced once, after both.
+- The dog faces the way that it last stepped. Between equally near patches it goes straight on, or
+  else left, right or back.
+- The dog can't walk through furniture, ornaments or pieces, and doesn't feel warmth through them.
+- The dog doesn't avoid a step that puts its face in the light, but the screen warns of one.
+- A room is won as soon as every ornament is lit, even if the dog was about to step into a beam.
+- Putting a piece on another swaps them, in one turn. Clearing the room can be undone.
+- Rooms 1 to 4 always have a red filter. Later ones have only the pieces that the ornaments need.
+- From room 10 on, rooms are as hard as 6, 7, 8 and 9 in turn. Any room can be played, won or not.
+- A hint offers a move that wins at once if it finds one while planning, and otherwise leads to the
+  layout that the room was made from. It says to undo if the dog is awake or it finds no way on.
+- Leaving a room forgets its turns.
+- While the window is smaller than 80×24, no key plays.
