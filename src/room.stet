@@ -107,8 +107,10 @@ pub fn Room.all_pieces(self) -> List<Kind> {
 }
 
 // How many pieces of a kind the player has, in the tray or on the floor.
-pub spec fn Room.owned(self, kind: Kind) -> Int {
-  @tray.count(each => each == kind) + @tiles.tiles.count(tile => tile.holds(kind))
+pub spec fn Room.owned(self, kind: Kind) -> Int { count_of(kind, @tiles, @tray) }
+
+spec fn count_of(kind: Kind, tiles: Floor, tray: [Kind]) -> Int {
+  tray.count(each => each == kind) + tiles.tiles.count(tile => tile.holds(kind))
 }
 
 // Plays one turn. The move and the dog's step happen together, and then the light is traced.
@@ -146,6 +148,10 @@ pub fn Room.after(self, move: Move) -> Room {
 }
 
 fn return_to_tray(edit tiles: Floor, edit tray: List<Kind>, square: Square) {
+  claim every kind: Kind {
+    count_of(kind, tiles, tray) == count_of(kind, old tiles, old tray)
+  }
+
   if tiles.at(square) is :piece(piece) {
     tray.push(piece.kind())
     tiles.set(square, :empty)
