@@ -83,7 +83,37 @@ pub fn Room.is_won(self) -> Bool {
   not @is_dog_awake()
 }
 
+// The moves that the player may make.
+pub spec fn Room.allows(self, move: Move) -> Bool {
+  not @is_dog_awake() and not @is_won() and match move {
+    :put(square, piece) => @tiles.at(square) is :empty | :piece(_)
+      and square != @sleeper.square
+      and square != @dog_after_turn().square
+      and (@tray.has(piece.kind()) or @tiles.at(square).holds(piece.kind()))
+    :lift(square) => @tiles.at(square) is :piece(_)
+    :wait => true
+  }
+}
+
+spec fn Room.is_true_reason(self, move: Move, reason: Refusal) -> Bool {
+  match reason {
+    :dog_is_awake => @is_dog_awake()
+    :already_won => @is_won()
+    :square_is_taken =>
+      move is :put(square, _) and @tiles.at(square) is :furniture(_) | :ornament(_)
+    :dog_is_there => move is :put(square, _) and square == @sleeper.square
+    :dog_is_coming => move is :put(square, _)
+      and @next_step is some(heading)
+      and @sleeper.square.neighbor(heading) == square
+    :none_left => move is :put(_, piece) and not @tray.has(piece.kind())
+    :nothing_to_lift => move is :lift(square) and @tiles.at(square) is not :piece(_)
+  }
+}
+
 pub fn Room.refusal(self, move: Move) -> Refusal? {
+  claim (result is none) == @allows(move)
+  claim if result is some(reason) { @is_true_reason(move, reason) }
+
   if @is_dog_awake() { return :dog_is_awake }
   if @is_won() { return :already_won }
   match move {
@@ -115,7 +145,7 @@ spec fn count_of(kind: Kind, tiles: Floor, tray: [Kind]) -> Int {
 
 // Plays one turn. The move and the dog's step happen together, and then the light is traced.
 pub fn Room.after(self, move: Move) -> Room {
-  claim fails == (@refusal(move) is not none)
+  claim succeeds == @allows(move)
   claim if succeeds {
     result.sleeper == @dog_after_turn() and result.sunbeam == @sunbeam
   }
