@@ -1,7 +1,7 @@
 // A living room as it stands between turns, and what a turn does to it.
 import ./color { Color, Primary }
 import ./dog { Dog }
-import ./floor { Floor, Kind, Piece }
+import ./floor { Floor, Kind, Piece, Tile }
 import ./grid { Heading, Square }
 import ./light { Light, Ray }
 
@@ -143,11 +143,24 @@ spec fn count_of(kind: Kind, tiles: Floor, tray: [Kind]) -> Int {
   tray.count(each => each == kind) + tiles.tiles.count(tile => tile.holds(kind))
 }
 
+// What stands on a square once a move has been made.
+pub spec fn Room.tile_after(self, move: Move, square: Square) -> Tile {
+  match move {
+    :put(target, piece) if target == square => :piece(piece)
+    :lift(target) if target == square => :empty
+    else => @tiles.at(square)
+  }
+}
+
 // Plays one turn. The move and the dog's step happen together, and then the light is traced.
 pub fn Room.after(self, move: Move) -> Room {
   claim succeeds == @allows(move)
   claim if succeeds {
     result.sleeper == @dog_after_turn() and result.sunbeam == @sunbeam
+  }
+
+  claim if succeeds {
+    every square: Square { result.tiles.at(square) == @tile_after(move, square) }
   }
 
   claim if succeeds {

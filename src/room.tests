@@ -1,4 +1,4 @@
-import ./pictures { room_of, square }
+import ./pictures { floor_of, room_of, square }
 
 const red_filter: Piece = :filter(:red)
 const falling: Piece = :mirror(:falling)
@@ -34,6 +34,15 @@ test "a piece can be turned or swapped where it stands" {
   room = room_of(["=./", "G"], [:prism])
   expect room.after(:put(square("C1"), falling)).tray == [:prism]
   expect room.after(:put(square("C1"), :prism(:east))).tray == [:mirror]
+}
+
+test "a move changes its own square, and no other" {
+  room = room_of([`=.\#`, "G.b"], [:prism])
+  expect room.after(:put(square("B1"), :prism(:south))).tiles == floor_of([`=v\#`, "G.b"])
+  expect room.after(:put(square("C2"), :prism(:west))).tiles == floor_of([`=.\#`, "G.<"])
+  expect room.after(:put(square("C1"), :mirror(:rising))).tiles == floor_of(["=./#", "G.b"])
+  expect room.after(:lift(square("C1"))).tiles == floor_of(["=..#", "G.b"])
+  expect room.after(:wait) == room
 }
 
 test "lighting every ornament wins, unless that wakes the dog" {
