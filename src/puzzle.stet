@@ -14,7 +14,7 @@ pub type Puzzle {
   pub readonly goal: List<Placement>,
   pub readonly solution: List<Move>,
 }
-  claim @start.is_won_by(@solution)
+  claim @start.is_way_to_win(@solution)
   claim @start.is_blocked_by_dog()
 
 // The rooms follow the recipes in order, and then this many of the last come around in turn.

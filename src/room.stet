@@ -152,11 +152,20 @@ pub spec fn Room.tile_after(self, move: Move, square: Square) -> Tile {
   }
 }
 
+// The window, the furniture and the ornaments are where they were.
+pub spec fn Room.keeps_fixtures_of(self, earlier: Room) -> Bool {
+  @sunbeam == earlier.sunbeam and every square: Square {
+    if earlier.tiles.at(square) is :furniture(_) | :ornament(_) {
+      @tiles.at(square) == earlier.tiles.at(square)
+    }
+  }
+}
+
 // Plays one turn. The move and the dog's step happen together, and then the light is traced.
 pub fn Room.after(self, move: Move) -> Room {
   claim succeeds == @allows(move)
   claim if succeeds {
-    result.sleeper == @dog_after_turn() and result.sunbeam == @sunbeam
+    result.sleeper == @dog_after_turn() and result.keeps_fixtures_of(self)
   }
 
   claim if succeeds {
@@ -165,14 +174,6 @@ pub fn Room.after(self, move: Move) -> Room {
 
   claim if succeeds {
     every kind: Kind { result.owned(kind) == @owned(kind) }
-  }
-
-  claim if succeeds {
-    every square: Square {
-      if @tiles.at(square) is :furniture(_) | :ornament(_) {
-        result.tiles.at(square) == @tiles.at(square)
-      }
-    }
   }
 
   if @refusal(move) is some(reason) { fail reason }
@@ -206,10 +207,22 @@ pub fn Room.will_waiting_wake_dog(self) -> Bool {
   next.is_dog_awake()
 }
 
+// Each of these moves is allowed in its turn, and the room is won after the last.
+pub spec fn Room.is_way_to_win(self, moves: [Move]) -> Bool {
+  if moves.is_empty() { return @is_won() }
+  @after(moves[0]) returns next and next.is_way_to_win(moves[1..])
+}
+
 // Returns the room after all of these moves, or none if one is refused.
 pub fn Room.after_all(self, moves: [Move]) -> Room? {
+  claim (result is some(end) and end.is_won()) == @is_way_to_win(moves)
+  claim if result is some(end) { end.keeps_fixtures_of(self) }
+
   var room = self
-  for move in moves {
+  for at, move in moves {
+    invariant room.is_way_to_win(moves[at..]) == @is_way_to_win(moves)
+    invariant room.keeps_fixtures_of(self)
+
     room = room.after(move) catch _ { return none }
   }
 
@@ -217,6 +230,8 @@ pub fn Room.after_all(self, moves: [Move]) -> Room? {
 }
 
 pub fn Room.is_won_by(self, moves: [Move]) -> Bool {
+  claim result == @is_way_to_win(moves)
+
   @after_all(moves) is some(end) and end.is_won()
 }
 
@@ -265,4 +280,11 @@ proof fn shut_in_is_dark(room: Room, square: Square) {
 pub proof fn stays_blocked_until_dog_moves(room: Room, move: Move) {
   require room.is_blocked_by_dog() and room.next_step is none
   claim if room.after(move) returns next { next.is_blocked_by_dog() }
+}
+
+pub proof fn dog_has_moved_in_every_win(room: Room, moves: [Move], end: Room) {
+  require room.is_blocked_by_dog() and room.after_all(moves) == end and end.is_won()
+  claim end.sleeper.square != room.sleeper.square
+
+  if end.sleeper.square == room.sleeper.square { blocked_room_is_not_won(end) }
 }

@@ -16,7 +16,7 @@ type Attempt { room: Room, moves: List<Move> = [] }
 
 // Returns none if the search finds nothing, which doesn't show that there's no way.
 pub fn solve(start: Room, goal: [Placement]) -> List<Move>? {
-  claim if result is some(moves) { start.is_won_by(moves) }
+  claim if result is some(moves) { start.is_way_to_win(moves) }
 
   found = try search(start, goal)
   moves = with_plain_waits(start, without_needless_moves(start, found))
@@ -27,7 +27,7 @@ pub fn solve(start: Room, goal: [Placement]) -> List<Move>? {
 // Returns a move that wins at once. A player who has nearly won in a way of their own shouldn't be
 // told to take it all apart.
 pub fn winning_move(start: Room) -> Move? {
-  claim if result is some(move) { start.is_won_by([move]) }
+  claim if result is some(move) { start.is_way_to_win([move]) }
 
   pieces = Set.of(start.all_pieces()).keys().flat_map(kind => kind.pieces())
   var moves: List<Move> = [:wait]
