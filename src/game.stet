@@ -17,13 +17,36 @@ pub type Game {
   // so that hints can't go back and forth between two ways of winning.
   plan: List<Move> = [],
 }
+  // Undoing all the way leads back to the start, and so does any turn count of 0.
+  claim if @past.is_empty() { @turns == 0 } else { @past[0].turns == 0 }
+  claim if @turns == 0 { @room == @puzzle.start }
+  claim every earlier in @past {
+    if earlier.turns == 0 { earlier.room == @puzzle.start }
+  }
+
+// One undo would go back to `earlier`, with all that could be undone from there.
+spec fn Game.follows(self, earlier: Game) -> Bool {
+  @puzzle == earlier.puzzle
+    and @past.last() is some(last)
+    and last.room == earlier.room
+    and last.turns == earlier.turns
+    and @past[..@past.size - 1] == earlier.past
+}
 
 pub fn Game.new(take puzzle: Puzzle) -> Game {
+  claim result.room == (old puzzle).start and result.past.is_empty()
+
   Game { room: puzzle.start, puzzle: Frozen.of(puzzle) }
 }
 
 pub fn Game.play(edit self, move: Move) {
+  claim succeeds == (old @room).allows(move)
   claim if succeeds { @room.sleeper == (old @room).dog_after_turn() }
+  claim if succeeds {
+    @room == (old @room).after(move) and @turns == old @turns + 1
+  }
+
+  claim if succeeds { @follows(old self) }
   claim if fails { identical(self, old self) }
 
   next = @room.after(move)
@@ -32,12 +55,21 @@ pub fn Game.play(edit self, move: Move) {
 }
 
 fn Game.advance(edit self, take next: Room, turns: Size) {
+  proved require if turns == 0 { next == @puzzle.start }
+
   @past.push(Frozen.of(Snapshot { room: replace(edit @room, next), turns: @turns }))
   @turns = turns
 }
 
 // Returns false if there's nothing to take back.
 pub fn Game.undo(edit self) -> Bool {
+  claim result == not (old @past).is_empty()
+  claim if result {
+    (old self).follows(self)
+  } else {
+    identical(self, old self) and @room == @puzzle.start
+  }
+
   earlier = @past.pop() else return false
   (@room, @turns) = (earlier.room, earlier.turns)
   @plan.clear()
@@ -46,6 +78,9 @@ pub fn Game.undo(edit self) -> Bool {
 
 // This can be undone too, since it's only one slip of the finger.
 pub fn Game.restart(edit self) {
+  claim @room == @puzzle.start and @turns == 0
+  claim if old @turns == 0 { identical(self, old self) } else { @follows(old self) }
+
   if @turns == 0 { return }
   @advance(@puzzle.start, 0)
   @plan.clear()
@@ -55,7 +90,7 @@ pub fn Game.restart(edit self) {
 // the start, where one is known. Returns none once the room is won.
 pub fn Game.hint(edit self) -> Hint? {
   claim (result is none) == (old @room).is_won()
-  claim @room == old @room
+  claim identical(self, Game { ..old self, plan: @plan })
 
   if @room.is_won() { return none }
   if @plan.is_empty() { @plan = @find_plan() else return :undo }

@@ -58,6 +58,31 @@ fn random_move(room: Room, edit rng: Rng) -> Move {
   :put(square, piece)
 }
 
+test "undo and starting again agree with a plain list of positions" (seed: Int) {
+  var rng = random.new(seed), current = Game(Puzzle(1))
+  var positions: List<(Room, Int)> = [(current.room, 0)]
+  for _ in 0..40 {
+    (room, turns) = positions[positions.size - 1]
+    match rng.below(6) {
+      0 | 1 => {
+        expect current.undo() == (positions.size > 1)
+        if positions.size > 1 { _ = positions.pop() }
+      }
+      2 => {
+        current.restart()
+        if turns > 0 { positions.push(positions[0]) }
+      }
+      else => {
+        move = random_move(room, edit rng)
+        current.play(move) catch _ {}
+        if room.refusal(move) is none { positions.push((room.after(move), turns + 1)) }
+      }
+    }
+
+    expect positions.last() == (current.room, current.turns)
+  }
+}
+
 test "from the start, the hints are the known solution" {
   var current = Game(Puzzle(each(1..=9)))
   expect follow_hints(edit current) == current.puzzle.solution.map(move => Hint.play(move))
