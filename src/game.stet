@@ -23,6 +23,7 @@ pub type Game {
   claim every earlier in @past {
     if earlier.turns == 0 { earlier.room == @puzzle.start }
   }
+  claim @plan.is_empty() or @room.is_way_to_win(@plan)
 
 // One undo would go back to `earlier`, with all that could be undone from there.
 spec fn Game.follows(self, earlier: Game) -> Bool {
@@ -50,8 +51,9 @@ pub fn Game.play(edit self, move: Move) {
   claim if fails { identical(self, old self) }
 
   next = @room.after(move)
+  rest: List<Move> = if @plan.first() == move { copy @plan[1..] } else { [] }
   @advance(next, @turns + 1)
-  if @plan.first() == move { _ = @plan.remove(0) } else { @plan.clear() }
+  @plan = rest
 }
 
 fn Game.advance(edit self, take next: Room, turns: Size) {
@@ -59,6 +61,7 @@ fn Game.advance(edit self, take next: Room, turns: Size) {
 
   @past.push(Frozen.of(Snapshot { room: replace(edit @room, next), turns: @turns }))
   @turns = turns
+  @plan.clear()
 }
 
 // Returns false if there's nothing to take back.
@@ -83,7 +86,6 @@ pub fn Game.restart(edit self) {
 
   if @turns == 0 { return }
   @advance(@puzzle.start, 0)
-  @plan.clear()
 }
 
 // Returns the first move of a way to win, or says to undo if none is found. Undoing leads back to
@@ -91,6 +93,8 @@ pub fn Game.restart(edit self) {
 pub fn Game.hint(edit self) -> Hint? {
   claim (result is none) == (old @room).is_won()
   claim identical(self, Game { ..old self, plan: @plan })
+  claim if result is some(:play(move)) { @plan.first() == move and @room.allows(move) }
+  claim if result is some(:undo) { not @past.is_empty() }
 
   if @room.is_won() { return none }
   if @plan.is_empty() { @plan = @find_plan() else return :undo }
@@ -98,8 +102,27 @@ pub fn Game.hint(edit self) -> Hint? {
 }
 
 fn Game.find_plan(self) -> List<Move>? {
+  claim if result is some(moves) { @room.is_way_to_win(moves) } else { @turns > 0 }
+
   if @turns == 0 { return @puzzle.solution }
   if @room.is_dog_awake() { return none }
   if solver.winning_move(@room) is some(move) { return [move] }
   solver.solve(@room, @puzzle.goal)
+}
+
+// A player who does as each hint says, from any position. It's here to be proved, and the game
+// doesn't call it. The hints undo until they find a plan, and then keep to that.
+pub fn Game.win_by_hints(edit self) {
+  claim terminates
+  claim succeeds and @room.is_won()
+
+  loop {
+    decreases (if @plan.is_empty() and not @room.is_won() { 1 + @past.size } else { 0 }, @plan.size)
+
+    advice = @hint() else return
+    match advice {
+      :play(move) => @play(move)
+      :undo => _ = @undo()
+    }
+  }
 }

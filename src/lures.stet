@@ -11,6 +11,11 @@ const max_bends = 2
 // A beam on its way from the window, and the pieces that have brought it this far.
 type Route { layout: List<Placement> = [], is_red: Bool = false, bends: Size = 0 }
 
+// Each piece either bends the beam or turns it red.
+spec fn Route.pieces_left(self) -> Int {
+  max(max_bends - @bends, 0) + if @is_red { 0 } else { 1 }
+}
+
 type Search { room: read Room, owned: List<Kind>, near_dog: List<Square> }
 
 // Each lure starts from a floor with no pieces on it.
@@ -23,8 +28,14 @@ pub fn find(room: Room) -> List<List<Placement>> {
 }
 
 fn Search.follow(self, start: Ray, route: Route, edit found: List<List<Placement>>) {
+  decreases (route.pieces_left(), 1)
+
   var square = start.square
   while @lets_light_cross(square, route) {
+    decreases grid.square_count
+      - square.column * start.heading.across
+      - square.row * start.heading.down
+
     if route.is_red and @near_dog.has(square) { return found.push(route.layout) }
     if @room.tiles.at(square) is not :ornament(_) {
       for piece in @useful_pieces(route) {
@@ -43,6 +54,10 @@ fn Search.lets_light_cross(self, square: Square, route: Route) -> Bool {
 }
 
 fn Search.useful_pieces(self, route: Route) -> List<Piece> {
+  claim if route.is_red {
+    every piece in result { piece is :mirror(_) }
+  }
+
   var pieces: List<Piece> = [:mirror(:rising), :mirror(:falling)]
   if not route.is_red {
     pieces.push(:filter(:red))
@@ -58,6 +73,9 @@ fn Search.useful_pieces(self, route: Route) -> List<Piece> {
 
 // Puts a piece in the way of a ray, and follows the red light that leaves it.
 fn Search.branch(self, ray: Ray, piece: Piece, route: Route, edit found: List<List<Placement>>) {
+  proved require if route.is_red { piece is :mirror(_) }
+  decreases (route.pieces_left(), 0)
+
   heading = light.way_out(:piece(piece), :red, ray.heading) else return
   bends = route.bends + if heading == ray.heading { 0 } else { 1 }
   if bends > max_bends or heading == ray.heading.opposite { return }

@@ -16,6 +16,7 @@ type Attempt { room: Room, moves: List<Move> = [] }
 
 // Returns none if the search finds nothing, which doesn't show that there's no way.
 pub fn solve(start: Room, goal: [Placement]) -> List<Move>? {
+  claim terminates
   claim if result is some(moves) { start.is_way_to_win(moves) }
 
   found = try search(start, goal)
@@ -76,7 +77,10 @@ fn lured_elsewhere(attempts: [Attempt], edit tried: Set<Dog>) -> List<Attempt> {
 // that with the dog asleep.
 fn Attempt.arranged(self, layout: [Placement]) -> Attempt? {
   var current = copy self, waits = 0
-  while not current.room.is_won() {
+
+  // Each turn makes one of the changes or waits, and one more round finds nothing left to do.
+  for _ in 0..=changes_toward(@room, layout).size + max_waits {
+    if current.room.is_won() { return current }
     changes = changes_toward(current.room, layout)
     if current.after_gentlest(changes) is some(next) {
       current = next
@@ -90,7 +94,7 @@ fn Attempt.arranged(self, layout: [Placement]) -> Attempt? {
     }
   }
 
-  current
+  none
 }
 
 // The pieces that are in the light's way come off first, and the other spare ones last.
@@ -133,6 +137,8 @@ fn Attempt.after(self, move: Move) -> Attempt? {
 fn without_needless_moves(start: Room, take found: List<Move>) -> List<Move> {
   var moves = found, at = 0
   while at < moves.size {
+    decreases (moves.size, moves.size - at)
+
     var shorter = copy moves
     _ = shorter.remove(at)
     (moves, at) = if start.is_won_by(shorter) { (shorter, 0) } else { (moves, at + 1) }

@@ -41,6 +41,12 @@ test "it finds nothing if no piece makes red light" {
   expect solve(room_of(passage, [:mirror, :mirror, :filter(:blue)]), mirror_at("F1")) is none
 }
 
+test "it gives up on a layout that can't be built" {
+  two_on_one_square =
+    mirror_at("H5") + [Placement { square: square("H5"), piece: :mirror(:rising) }]
+  expect solve(room_of(["=..", "G"], [:mirror]), two_on_one_square) is none
+}
+
 test "a move that wins at once is found, whether it puts or lifts" {
   expect winning_move(room_of(["=../", "...W"], [])) == :put(square("D1"), :mirror(:falling))
   expect winning_move(room_of(["=g.W"], [])) == :lift(square("B1"))
