@@ -39,6 +39,8 @@ pub fn Piece.kind(self) -> Kind {
 
 // Each way that a piece of this kind can stand.
 pub fn Kind.pieces(self) -> List<Piece> {
+  claim every piece: Piece { result.has(piece) == (piece.kind() == self) }
+
   match self {
     :mirror => Slant.all.map(slant => Piece.mirror(slant))
     :filter(passed) => [:filter(passed)]
@@ -78,6 +80,10 @@ pub data Placement { square: Square, piece: Piece }
 
 // Where the pieces stand.
 pub fn Floor.layout(self) -> List<Placement> {
+  claim every square: Square {
+    if @at(square) is :piece(piece) { result.has(Placement { square, piece }) }
+  }
+
   grid.all_squares.filter_map(square => if @at(square) is :piece(piece) {
     Placement { square, piece }
   } else {

@@ -96,6 +96,13 @@ pub fn Game.hint(edit self) -> Hint? {
   claim if result is some(:play(move)) { @plan.first() == move and @room.allows(move) }
   claim if result is some(:undo) { not @past.is_empty() }
 
+  // Once a turn has been taken, a new plan never overlooks a move that wins at once.
+  claim if (old @plan).is_empty() and @turns > 0 {
+    every move: Move {
+      if @room.is_way_to_win([move]) { @plan.size == 1 }
+    }
+  }
+
   if @room.is_won() { return none }
   if @plan.is_empty() { @plan = @find_plan() else return :undo }
   :play(@plan[0])

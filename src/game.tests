@@ -1,5 +1,6 @@
 import random { Rng }
 import ./grid
+import ./pictures
 
 test "undo takes back each turn in order, even the winning one" {
   var current = Game(Puzzle(3)), seen = List<Room>()
@@ -107,4 +108,14 @@ test "a hint carries on from a stray piece, and doesn't ask to undo it" {
   var current = Game(Puzzle(1))
   current.play(:put(grid.Square { column: 11, row: 7 }, :filter(:yellow)))
   expect not follow_hints(edit current).has(:undo)
+}
+
+test "a hint finishes the player's own layout, if one move does that" {
+  var current = Game(Puzzle(1))
+  solution = copy current.puzzle.solution
+  for move in solution[..solution.size - 2] { current.play(move) }
+
+  // The room was made with this filter on E3, and moving it there would take two more turns.
+  current.play(:put(pictures.square("E2"), :filter(:yellow)))
+  expect follow_hints(edit current) == [:play(:put(pictures.square("E1"), :mirror(:rising)))]
 }

@@ -23,6 +23,14 @@ pub const all_squares: List<Square> =
 // The square's position in `all_squares`.
 pub fn Square.index(self) -> Int { @row * columns + @column }
 
+pub proof fn is_listed(square: Square) {
+  claim all_squares.has(square)
+
+  prove all_squares.size == square_count
+  prove all_squares[square.index()].column == square.index() % columns
+  prove all_squares[square.index()].row == square.index() / columns
+}
+
 // Returns the next square that way, or none at a wall.
 pub fn Square.neighbor(self, heading: Heading) -> Square? {
   claim if result is some(next) { distance(self, next) == 1 }

@@ -133,6 +133,11 @@ pub fn Room.refusal(self, move: Move) -> Refusal? {
 
 // The player's pieces, in the tray or on the floor.
 pub fn Room.all_pieces(self) -> List<Kind> {
+  claim every kind in @tray { result.has(kind) }
+  claim every square: Square {
+    if @tiles.at(square) is :piece(piece) { result.has(piece.kind()) }
+  }
+
   @tray + @tiles.layout().map(placed => placed.piece.kind())
 }
 

@@ -2,7 +2,7 @@
 // It tries to build that layout, and if the dog prevents that, to lure the dog somewhere else
 // first.
 import ./dog { Dog }
-import ./floor { Placement }
+import ./floor { Kind, Piece, Placement }
 import ./grid
 import ./lures
 import ./room { Move, Room }
@@ -29,19 +29,61 @@ pub fn solve(start: Room, goal: [Placement]) -> List<Move>? {
 // told to take it all apart.
 pub fn winning_move(start: Room) -> Move? {
   claim if result is some(move) { start.is_way_to_win([move]) }
-
-  pieces = Set.of(start.all_pieces()).keys().flat_map(kind => kind.pieces())
-  var moves: List<Move> = [:wait]
-  for square in grid.all_squares {
-    moves.push(:lift(square))
-    for piece in pieces { moves.push(:put(square, piece)) }
+  claim if result is none {
+    every move: Move { not start.is_way_to_win([move]) }
   }
 
-  for move in moves {
+  for move in moves_to_try(start) {
     if start.is_won_by([move]) { return move }
   }
 
   none
+}
+
+fn moves_to_try(room: Room) -> List<Move> {
+  claim every move: Move {
+    if room.allows(move) { result.has(move) }
+  }
+
+  pieces = pieces_of(room.all_pieces())
+  var moves: List<Move> = [:wait]
+  for at, square in grid.all_squares {
+    invariant moves.has(:wait)
+    invariant every done in grid.all_squares[..at] {
+      moves.has(:lift(done)) and every piece in pieces { moves.has(:put(done, piece)) }
+    }
+
+    moves.push(:lift(square))
+    moves.append(pieces.map(piece => Move.put(square, piece)))
+  }
+
+  prove every square: grid.Square { grid.all_squares.has(square) } by { grid.is_listed(square) }
+  prove every square: grid.Square {
+    moves.has(:lift(square)) and every piece in pieces { moves.has(:put(square, piece)) }
+  }
+
+  prove every move: Move {
+    if move is :put(_, piece) and room.allows(move) { pieces.has(piece) }
+  }
+
+  moves
+}
+
+fn pieces_of(kinds: [Kind]) -> List<Piece> {
+  claim every piece: Piece {
+    if kinds.has(piece.kind()) { result.has(piece) }
+  }
+
+  var pieces = List<Piece>()
+  for at, kind in kinds {
+    invariant every piece: Piece {
+      if kinds[..at].has(piece.kind()) { pieces.has(piece) }
+    }
+
+    if not kinds[..at].has(kind) { pieces.append(kind.pieces()) }
+  }
+
+  pieces
 }
 
 fn search(start: Room, goal: [Placement]) -> List<Move>? {
