@@ -11,11 +11,15 @@ type Steps = Int where 0 <= it <= reach
 
 pub data Dog { square: Square, facing: Heading }
 
-// Light on its back or its flanks doesn't bother it.
-pub fn Dog.is_woken_by(self, beams: Light) -> Bool {
-  claim result == any primary: color.Primary {
+pub spec fn Dog.has_light_in_face(self, beams: Light) -> Bool {
+  any primary: color.Primary {
     any ray in beams.path(primary) { ray.square == @square and ray.heading.opposite == @facing }
   }
+}
+
+// Light on its back or its flanks doesn't bother it.
+pub fn Dog.is_woken_by(self, beams: Light) -> Bool {
+  claim result == @has_light_in_face(beams)
 
   beams.color_of(Ray { square: @square, heading: @facing.opposite }) != :dark
 }
@@ -52,17 +56,46 @@ fn finds_warmth(tiles: Floor, beams: Light, from: Square, steps: Steps) -> Bool 
     )
 }
 
+spec fn Dog.leads_to_warmth(
+  self,
+  tiles: Floor,
+  beams: Light,
+  heading: Heading,
+  more_steps: Int,
+) -> Bool {
+  step_from(tiles, @square, heading) is some(to) and is_warmth_within(tiles, beams, to, more_steps)
+}
+
+// 0 is the dog's first choice.
+spec fn Dog.preference(self, heading: Heading) -> Int {
+  if heading == @facing { return 0 }
+  if heading == @facing.left { return 1 }
+  if heading == @facing.right { 2 } else { 3 }
+}
+
 // Returns the first step of a shortest walk to a red patch, or none if the dog is on one or none
 // is in reach. Between equal walks it goes straight on, or else left, right or back.
 pub fn Dog.step_to_warmth(self, tiles: Floor, beams: Light) -> Heading? {
   claim (result is none)
-    == (beams.color_at(@square) == :red or not is_warmth_within(tiles, beams, @square, reach))
+    == (beams.color_at(@square) == :red or not is_warmth_within(tiles, beams, @square, 3))
 
   // However far the nearest patch is, it's a step nearer afterward.
   claim if result is some(heading) {
     step_from(tiles, @square, heading) is some(to) and every steps in 1..=reach {
       if is_warmth_within(tiles, beams, @square, steps) {
         is_warmth_within(tiles, beams, to, steps - 1)
+      }
+    }
+  }
+
+  // No way that it would rather go is as short.
+  claim if result is some(heading) {
+    every other: Heading {
+      every steps in 0..reach {
+        if @preference(other) < @preference(heading)
+            and @leads_to_warmth(tiles, beams, other, steps) {
+          steps > 0 and @leads_to_warmth(tiles, beams, heading, steps - 1)
+        }
       }
     }
   }

@@ -17,6 +17,16 @@ pub table Heading | across: Int | down: Int | left: Heading | right: Heading | o
   west            | -1          | 0         | :south        | :north         | :east
 }
 
+// North is up the screen, and the turns are quarter turns as the player sees them.
+claim Heading.north.across == 0 and Heading.north.down == -1
+
+claim every heading: Heading {
+  heading.right.across == -heading.down
+    and heading.right.down == heading.across
+    and heading.left.right == heading
+    and heading.opposite == heading.right.right
+}
+
 pub const all_squares: List<Square> =
   List.filled_by(square_count, index => Square { column: index % columns, row: index / columns })
 

@@ -24,6 +24,19 @@ table reflected(slant: Slant, heading: Heading) -> Heading {
 
 // Returns the way that a primary leaves a tile, or none if the tile stops it.
 pub fn way_out(tile: Tile, primary: Primary, heading: Heading) -> Heading? {
+  claim (result is none)
+    == (tile is :furniture(_) or (tile is :piece(:filter(passed)) and not passed.has(primary)))
+  claim if result is some(out) {
+    match tile {
+      :piece(:mirror(:rising)) => out.across == -heading.down and out.down == -heading.across
+      :piece(:mirror(:falling)) => out.across == heading.down and out.down == heading.across
+      :piece(:prism(tip)) => (primary == :red) == (out.right == tip)
+        and (primary == :green) == (out == tip)
+        and (primary == :blue) == (out.left == tip)
+      else => out == heading
+    }
+  }
+
   match tile {
     :empty | :ornament(_) => heading
     :furniture(_) => none
@@ -39,6 +52,13 @@ pub fn way_out(tile: Tile, primary: Primary, heading: Heading) -> Heading? {
 
 // Returns where a primary goes next, or none if a tile, a wall or the dog stops it.
 fn next_ray(floor: Floor, dog: Square?, primary: Primary, ray: Ray) -> Ray? {
+  claim every next: Ray {
+    (result == next)
+      == (ray.square != dog
+        and way_out(floor.at(ray.square), primary, ray.heading) == next.heading
+        and ray.square.neighbor(next.heading) == next.square)
+  }
+
   if ray.square == dog { return none }
   heading = try way_out(floor.at(ray.square), primary, ray.heading)
   Ray { square: try ray.square.neighbor(heading), heading }

@@ -45,7 +45,11 @@ pub fn Room.new(tiles: Floor, sunbeam: Ray, sleeper: Dog, take tray: List<Kind>)
   Room { tiles, sunbeam, sleeper, tray, beams, next_step }
 }
 
-pub fn Room.is_dog_awake(self) -> Bool { @sleeper.is_woken_by(@beams) }
+pub fn Room.is_dog_awake(self) -> Bool {
+  claim result == @sleeper.has_light_in_face(@beams)
+
+  @sleeper.is_woken_by(@beams)
+}
 
 // The dog as it will lie after the next turn, whatever move is made.
 pub fn Room.dog_after_turn(self) -> Dog {
@@ -168,6 +172,8 @@ pub spec fn Room.keeps_fixtures_of(self, earlier: Room) -> Bool {
 
 // Plays one turn. The move and the dog's step happen together, and then the light is traced.
 pub fn Room.after(self, move: Move) -> Room {
+  claim terminates
+  claim never panics except ["deep recursion"]
   claim succeeds == @allows(move)
   claim if succeeds {
     result.sleeper == @dog_after_turn() and result.keeps_fixtures_of(self)
