@@ -24,6 +24,7 @@ test "a design follows its recipe" (recipe: Recipe, seed: Int) {
   expect Color.all.count(needs => found.tiles.tiles.has(:ornament(needs))) >= recipe.colors
   expect not found.tiles.tiles.has(:ornament(:dark))
   expect found.tiles.is_empty(found.sleeper.square)
+  expect found.sunbeam.square.neighbor(found.sunbeam.heading.opposite) is none
 }
 
 test "the goal lights the room, but not with a piece missing or the dog in its bed" (
