@@ -1,0 +1,69 @@
+import ./pictures { square }
+
+// Asks for a hint, does what its key does, and returns its words.
+fn take_hint(edit app: App) -> Text {
+  app.show_hint()
+  words = copy app.notice
+  match words.cut_text("Press ").1 else "" {
+    "Enter." => app.put()
+    "x." => app.lift()
+    "z." => app.wait()
+    "u." => app.undo()
+    else => panic("the hint names no key")
+  }
+
+  words
+}
+
+fn take_hints(edit app: App, count: Size) -> List<Text> {
+  List.filled_by(count, _ => take_hint(edit app))
+}
+
+test "hints say what to do and why, from the first lure to the last piece" {
+  var app = App(2)
+  expect take_hints(edit app, 5) == [
+    "Hint: put a red filter on C8, to coax the dog. Press Enter.",
+    "Hint: let the dog take its step. Press z.",
+    "Hint: lift the piece on C8. Press x.",
+    `Hint: put a \ mirror on C6, for the ornaments. Press Enter.`,
+    "Hint: put a prism pointing west on A6, to finish. Press Enter.",
+  ]
+  expect app.game.room.is_won()
+}
+
+test "a hint's words tell the truth about the move that its key makes" {
+  var app = App(each(1..=9))
+  for move in copy app.game.puzzle.solution {
+    expected = app.game.room.after(move)
+    words = take_hint(edit app)
+    expect app.game.room == expected and app.notice.is_empty()
+    match move {
+      :put(place, piece) => {
+        is_in_goal = app.game.puzzle.goal.has(Placement { square: place, piece })
+        expect words.contains("{piece.title()} on {place.name()}")
+        expect words.contains("to finish") == expected.is_won()
+        expect words.contains("for the ornaments") == (is_in_goal and not expected.is_won())
+        expect words.contains("to coax the dog") == not (is_in_goal or expected.is_won())
+      }
+      :lift(place) => expect words.contains("lift the piece on {place.name()}")
+      :wait => expect words.contains("let the dog take its step")
+    }
+  }
+}
+
+test "when the dog is awake, the hint is to undo" {
+  // The filter draws the dog east, and the mirror sends the beam to meet it.
+  var app = App(2)
+  app.play(:put(square("C8"), :filter(:red)))
+  app.wait()
+  app.play(:put(square("C4"), :mirror(:falling)))
+  expect app.game.room.is_dog_awake()
+  expect take_hint(edit app) == "Hint: take back your last turn. Press u."
+  expect not app.game.room.is_dog_awake() and app.game.turns == 2
+}
+
+test "each kind of piece in a room has one slot, which a digit can choose" {
+  app = App(each(1..=13))
+  expect app.slots.size <= 9 and app.slots.all(piece => app.game.room.tray.has(piece.kind()))
+  expect app.game.room.tray.all(kind => app.slots.count(piece => piece.kind() == kind) == 1)
+}
