@@ -19,6 +19,12 @@ test "q quits, and the terminal is put back" {
   expect Stdout.out.contains("Sunbeams")
 }
 
+test "it opens on the rules, and q quits from there too" {
+  run_as_written()
+  Stdin.after(1s, "q")
+  expect main() == 0 and Stdout.out.contains("waking")
+}
+
 test "Ctrl-C isn't a success" {
   run_as_written()
   Stdin.after(1s, "\x03")

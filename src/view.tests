@@ -1,12 +1,17 @@
 // A Session runs the view with no terminal. Room 1's window is at A5, and its dog lies at K1.
+import random
+import ./cells { Cells }
 import ./floor
 import ./pictures { square }
 
-fn render(edit app: App, keys: Str, size: (Int, Int) = (80, 24)) -> Text {
+fn frame_after(edit app: App, keys: Str, size: (Int, Int) = (80, 24)) -> Frame {
   var session = ui.Session.new(size)
   session.send_keys(keys)
-  frame = session.render((edit provider) => with ui.View = edit provider { show(edit app) })
-  frame.text()
+  session.render((edit provider) => with ui.View = edit provider { show(edit app) })
+}
+
+fn render(edit app: App, keys: Str, size: (Int, Int) = (80, 24)) -> Text {
+  frame_after(edit app, keys, size).text()
 }
 
 fn screen_after(keys: Str) -> Text {
@@ -42,7 +47,7 @@ test "Enter on the piece that's held turns it, if it can be turned" {
 }
 
 test "a piece goes back by lifting, undoing or starting again" {
-  expect tile_after("d\r" + each("x", "\x7f", "u", "zzc"), "B5") == :empty
+  expect tile_after("d\r" + each("x", "\x7f", "\x1b[3~", "u", "zzc"), "B5") == :empty
 }
 
 test "only putting, lifting and waiting take a turn" {
@@ -76,13 +81,17 @@ test "a hint points to a square and says why, and takes no turn" {
   expect app_after("hhh").game.turns == 0
 }
 
+fn hinted_key(screen: Str) -> Text {
+  (_, some(advice)) = screen.cut_text("Press ") else panic("the hint names no key")
+  if advice.starts_with("Enter") { "\r" } else { advice[..1] }
+}
+
 // Presses the key that each hint names, until the room is won.
 fn win_by_hints(edit app: App) {
   for _ in 0..200 {
     screen = render(edit app, "h")
     if screen.contains("Every ornament glows") { return }
-    (_, some(advice)) = screen.cut_text("Press ") else panic("the hint names no key")
-    _ = render(edit app, if advice.starts_with("Enter") { "\r" } else { advice[..1] })
+    _ = render(edit app, hinted_key(screen))
   }
 
   panic("the hints didn't win")
@@ -118,4 +127,70 @@ test "the game follows the window as it shrinks and grows" {
     frame = session.render((edit provider) => with ui.View = edit provider { show(edit app) })
     expect frame.text().contains("Room 1") == (columns >= 80)
   }
+}
+
+table compass_point(across: Int, down: Int) -> Str {
+  0  | -1 => "north"
+  1  | 0  => "east"
+  0  | 1  => "south"
+  -1 | 0  => "west"
+  _  | _  => "more than a step"
+}
+
+// Where the screen says that the dog goes next. The board and the panel have to agree.
+fn promised_square(frame: Frame) -> grid.Square {
+  seen = Cells(frame, top: 1)
+  (from, to) = (seen.dog(), seen.promised_square())
+  way = compass_point(to.column - from.column, to.row - from.row)
+  words: Text = if to == from { "stays put" } else { "{way} to {to.name()}" }
+  expect frame.text().contains("Next: {words}")
+  to
+}
+
+const stray_keys: List<Str> = ["z", "x", "\r", "d\t\r", "wr"]
+
+test "in play, the dog goes where the screen said, and only when a turn is taken" {
+  set_time_limit(120s)
+  number = each(1..=9)
+  var app = App.new(number), rng = random.new(number), steps = 0
+  var frame = frame_after(edit app, "")
+  for _ in 0..30 {
+    if app.game.room.is_dog_awake() or app.game.room.is_won() { frame = frame_after(edit app, "c") }
+    (from, to, turns) = (Cells(frame, top: 1).dog(), promised_square(frame), app.game.turns)
+
+    // Hints set the dog moving, and stray keys change the light while it's on its way.
+    keys: Text = if to == from or rng.below(2) == 0 {
+      hinted_key(render(edit app, "h"))
+    } else {
+      stray_keys[rng.below(stray_keys.size)]
+    }
+
+    frame = frame_after(edit app, keys)
+    if keys == "u" { continue }
+    now = Cells(frame, top: 1).dog()
+    expect now == if app.game.turns > turns { to } else { from }
+    if now != from { steps += 1 }
+  }
+
+  expect steps > 0
+}
+
+test "waking the dog stops play, until it's undone or the room is cleared" {
+  var app = App.new(2)
+  screen = render(edit app, "3\rzwwww1r\r" + each("", "z", "x", "d\r"))
+  expect screen.contains("The light woke the dog!") and screen.contains("Awake! Woof!")
+  expect screen.contains("3 turns") and not screen.contains("Next:")
+  (key, words) = each(("u", "Asleep, facing south"), ("c", "Asleep, facing north"))
+  expect render(edit app, key).contains(words)
+}
+
+test "each cursor key moves its own way" {
+  (letter, arrow, name) =
+    each(("w", "\x1b[A", "B4"), ("d", "\x1b[C", "C5"), ("s", "\x1b[B", "B6"), ("a", "\x1b[D", "A5"))
+  expect app_after("d" + each(letter, arrow)).cursor == square(name)
+}
+
+test "digits choose a slot, and Tab goes around them all" {
+  expect ["1", "2", "3", "34"].map(keys => app_after(keys).chosen_slot) == [0, 1, 2, 2]
+  expect ["\t", "\t\t", "\t\t\t"].map(keys => app_after(keys).chosen_slot) == [1, 2, 0]
 }
