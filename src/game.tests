@@ -37,7 +37,11 @@ fn follow_hints(edit current: Game) -> List<Hint> {
     expect current.hint() == hint and hints.size < 100
     hints.push(hint)
     match hint {
-      :play(move) => current.play(move)
+      :play(move) => {
+        // Enter would rotate a piece that's there already, so it couldn't take such a hint.
+        if move is :put(square, piece) { expect current.room.tiles.at(square) != :piece(piece) }
+        current.play(move)
+      }
       :undo => expect current.undo()
     }
   }
@@ -87,6 +91,13 @@ test "undo and starting again agree with a plain list of positions" (seed: Int) 
 test "from the start, the hints are the known solution" {
   var current = Game(Puzzle(each(1..=9)))
   expect follow_hints(edit current) == current.puzzle.solution.map(move => Hint.play(move))
+}
+
+test "a hint that's taken and then undone is given again" {
+  var current = Game(Puzzle(1))
+  some(:play(move)) = current.hint() else panic("a room starts with a move")
+  current.play(move)
+  expect current.undo() and current.hint() == :play(move)
 }
 
 test "following the hints wins after any mix of hints, blunders and undos" (seed: Int) {

@@ -23,6 +23,14 @@ test "it opens on the rules, and q quits from there too" {
   run_as_written()
   Stdin.after(1s, "q")
   expect main() == 0 and Stdout.out.contains("waking")
+  expect Stdout.out.ends_with("--room 1\n")
+}
+
+test "Esc and a letter straight after it are two keys" {
+  run_as_written()
+  Stdin.after(1s, "\x1bn")
+  Stdin.after(2s, "q")
+  expect main() == 0 and Stdout.out.ends_with("--room 2\n")
 }
 
 test "Ctrl-C isn't a success" {

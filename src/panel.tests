@@ -14,9 +14,14 @@ test "the dog's next move is always given, with a warning if it leads into light
     == ["Next: north to D2", "Light will hit its face!"]
 }
 
+test "the dog stays put once the room is won, even with warmth nearby" {
+  expect texts(dog_lines(room_of(["=rR", "...D"], [])))[2] == "Next: stays put"
+}
+
 test "the ornaments are listed, and the lit ones counted" {
   expect texts(ornament_lines(room_of(["=WR"], [])))
     == ["Ornaments: 1 of 2 lit", "*W* B1 white", "(R) C1 red"]
+  expect texts(ornament_lines(room_of(["=WRW"], [])))[0] == "Ornaments: 2 of 3 lit"
 }
 
 test "a square is described with the light on it" {
@@ -27,6 +32,8 @@ test "a square is described with the light on it" {
     "D1: a shelf, in green light.",
     "A2: the dog, in shade.",
   ]
+  expect describe(room_of(["=m"], []), square("B1"))
+    == "B1: a filter that passes magenta (red + blue), in white light."
 }
 
 test "the panel fits beside the board" {

@@ -15,6 +15,11 @@ fn check_room(number: RoomNumber) {
   made = Puzzle(number)
   expect made.start.tiles.layout().is_empty() and made.start.next_step is none
   expect made.start.ornaments().size >= 3
+  if number <= 4 {
+    expect made.start.tray.has(:filter(:red))
+  } else {
+    expect made.start.tray.size == made.goal.size
+  }
 
   // One red patch draws the dog three steps at most.
   expect dog_steps_in_solution(made) >= if number >= 3 { 4 } else { 1 }

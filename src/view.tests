@@ -194,3 +194,22 @@ test "digits choose a slot, and Tab goes around them all" {
   expect ["1", "2", "3", "34"].map(keys => app_after(keys).chosen_slot) == [0, 1, 2, 2]
   expect ["\t", "\t\t", "\t\t\t"].map(keys => app_after(keys).chosen_slot) == [1, 2, 0]
 }
+
+test "the cursor is drawn where the keys put it" {
+  var app = App.new(1)
+  expect Cells(frame_after(edit app, "dds"), top: 1).at(square("C6"), -2, -1).mark == '╭'
+}
+
+test "clearing the room can be undone" { expect screen_after("d\rzcu") == screen_after("d\rz") }
+
+test "a hint is taken down as soon as its key would do something else" {
+  expect screen_after("zh").contains("Hint:")
+  expect not screen_after("zh" + each("d", "1", "\t", "r", "\r", "z", "u", "c")).contains("Hint:")
+}
+
+test "no mark has the color of what's behind it" {
+  var app = App.new(2)
+  for runs in frame_after(edit app, each("?", "h\r", "3\rzwwww1r\r")).runs() {
+    expect runs.all(run => run.text.is_blank() or run.style.color != run.style.background)
+  }
+}
