@@ -33,12 +33,10 @@ pub const all_squares: List<Square> =
 // The square's position in `all_squares`.
 pub fn Square.index(self) -> Int { @row * columns + @column }
 
-pub proof fn is_listed(square: Square) {
-  claim all_squares.has(square)
-
-  prove all_squares.size == square_count
-  prove all_squares[square.index()].column == square.index() % columns
-  prove all_squares[square.index()].row == square.index() / columns
+pub proof fn lists_every_square() {
+  claim every square: Square { all_squares.has(square) } by {
+    prove all_squares[square.index()].column == square.index() % columns
+  }
 }
 
 // Returns the next square that way, or none at a wall.

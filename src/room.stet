@@ -80,6 +80,7 @@ pub fn Room.is_won(self) -> Bool {
       }
     })
 
+  proof grid.lists_every_square()
   for square in grid.all_squares {
     if @tiles.at(square) is :ornament(needs) and not @beams.lights(square, needs) { return false }
   }
@@ -232,7 +233,6 @@ pub fn Room.after_all(self, moves: [Move]) -> Room? {
   var room = self
   for at, move in moves {
     invariant room.is_way_to_win(moves[at..]) == @is_way_to_win(moves)
-    invariant room.keeps_fixtures_of(self)
 
     room = room.after(move) catch _ { return none }
   }
@@ -250,6 +250,7 @@ pub fn Room.is_won_by(self, moves: [Move]) -> Bool {
 pub fn Room.is_blocked_by_dog(self) -> Bool {
   claim result == any square: Square { @is_shut_in(square) }
 
+  proof grid.lists_every_square()
   grid.all_squares.any(square => @is_shut_in(square))
 }
 

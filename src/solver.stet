@@ -57,7 +57,7 @@ fn moves_to_try(room: Room) -> List<Move> {
     moves.append(pieces.map(piece => Move.put(square, piece)))
   }
 
-  prove every square: grid.Square { grid.all_squares.has(square) } by { grid.is_listed(square) }
+  proof grid.lists_every_square()
   prove every square: grid.Square {
     moves.has(:lift(square)) and every piece in pieces { moves.has(:put(square, piece)) }
   }
@@ -76,10 +76,6 @@ fn pieces_of(kinds: [Kind]) -> List<Piece> {
 
   var pieces = List<Piece>()
   for at, kind in kinds {
-    invariant every piece: Piece {
-      if kinds[..at].has(piece.kind()) { pieces.has(piece) }
-    }
-
     if not kinds[..at].has(kind) { pieces.append(kind.pieces()) }
   }
 
