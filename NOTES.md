@@ -32,7 +32,8 @@ SPEC.md is a short brief. These are the readings that were chosen, and the owner
 - Putting a piece on another swaps them, in one turn. Clearing the room can be undone.
 - Rooms 1 to 4 always have a red filter. Later ones have only the pieces that the ornaments need.
 - From room 10 on, rooms are as hard as 6, 7, 8 and 9 in turn. Any room can be played, won or not.
-- A hint offers a move that wins at once if it finds one while planning, and otherwise leads to the
-  layout that the room was made from. It says to undo if the dog is awake or it finds no way on.
+- The hints keep to one plan while you follow them. A new plan is a move that wins at once if there
+  is one, and otherwise leads to the layout that the room was made from. A hint says to undo if the
+  dog is awake or it finds no way on.
 - Leaving a room forgets its turns.
 - While the window is smaller than 80×24, no key plays.
