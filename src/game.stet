@@ -1,6 +1,6 @@
 // One room in play, with the turns so far.
 import ./puzzle { Puzzle }
-import ./room { Move, Room }
+import ./room { Move, Refusal, Room }
 import ./solver
 
 pub type Hint = play(Move) | undo
@@ -48,6 +48,7 @@ pub fn Game.play(edit self, move: Move) {
   }
 
   claim if succeeds { @follows(old self) }
+  claim if fails Refusal(reason) { @room.is_true_reason(move, reason) }
   claim if fails { identical(self, old self) }
 
   next = @room.after(move)

@@ -100,7 +100,7 @@ pub spec fn Room.allows(self, move: Move) -> Bool {
   }
 }
 
-spec fn Room.is_true_reason(self, move: Move, reason: Refusal) -> Bool {
+pub spec fn Room.is_true_reason(self, move: Move, reason: Refusal) -> Bool {
   match reason {
     :dog_is_awake => @is_dog_awake()
     :already_won => @is_won()
@@ -176,6 +176,7 @@ pub fn Room.after(self, move: Move) -> Room {
   claim terminates
   claim never panics except ["deep recursion"]
   claim succeeds == @allows(move)
+  claim if fails Refusal(reason) { @is_true_reason(move, reason) }
   claim if succeeds {
     result.sleeper == @dog_after_turn() and result.keeps_fixtures_of(self)
   }
