@@ -46,6 +46,12 @@ test "Enter on the piece that's held turns it, if it can be turned" {
   expect app_after("d2\r\r").game.turns == 1
 }
 
+test "an Enter that's refused doesn't turn the piece that's held" {
+  var app = App.new(2)
+  woken = render(edit app, "3\rzwwww1r\r")
+  expect woken.contains("The light woke the dog!") and render(edit app, "\r") == woken
+}
+
 test "a piece goes back by lifting, undoing or starting again" {
   expect tile_after("d\r" + each("x", "\x7f", "\x1b[3~", "u", "zzc"), "B5") == :empty
 }
