@@ -59,8 +59,15 @@ pub fn App.turn_held_piece(edit self) {
   @slots[@chosen_slot] = @held_piece().turned()
 }
 
+// A move takes one turn, or else it changes nothing but the notice.
+spec fn App.took_turn_or_kept(self, earlier: App) -> Bool {
+  @game.turns == earlier.game.turns + 1 or identical(self, App { ..earlier, notice: @notice })
+}
+
 // Puts the held piece down, or turns it if it's there already.
 pub fn App.put(edit self) {
+  claim @took_turn_or_kept(old self)
+
   if @game.room.tiles.at(@cursor) == :piece(@held_piece()) {
     if @held_piece() is :filter(_) {
       @notice = "That filter is there already."
@@ -73,9 +80,17 @@ pub fn App.put(edit self) {
   @play(:put(@cursor, @held_piece()))
 }
 
-pub fn App.lift(edit self) { @play(:lift(@cursor)) }
+pub fn App.lift(edit self) {
+  claim @took_turn_or_kept(old self)
 
-pub fn App.wait(edit self) { @play(:wait) }
+  @play(:lift(@cursor))
+}
+
+pub fn App.wait(edit self) {
+  claim @took_turn_or_kept(old self)
+
+  @play(:wait)
+}
 
 fn App.play(edit self, move: Move) {
   @notice.clear()
