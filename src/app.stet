@@ -74,7 +74,7 @@ pub fn App.put(edit self) {
       return
     }
 
-    @turn_held_piece()
+    if @game.room.refusal(:put(@cursor, @held_piece().turned())) is none { @turn_held_piece() }
   }
 
   @play(:put(@cursor, @held_piece()))
