@@ -130,3 +130,8 @@ test "a hint finishes the player's own layout, if one move does that" {
   current.play(:put(pictures.square("E2"), :filter(:yellow)))
   expect follow_hints(edit current) == [:play(:put(pictures.square("E1"), :mirror(:rising)))]
 }
+
+test "room 55's hints don't put a mirror down in the shade, just to lift it again" {
+  var current = Game(Puzzle(55))
+  expect not follow_hints(edit current).has(:play(:put(pictures.square("C6"), :mirror(:falling))))
+}
