@@ -135,3 +135,45 @@ test "room 55's hints don't put a mirror down in the shade, just to lift it agai
   var current = Game(Puzzle(55))
   expect not follow_hints(edit current).has(:play(:put(pictures.square("C6"), :mirror(:falling))))
 }
+
+// Each piece has to make a difference, so the moves mustn't win without it: neither if its turns
+// are skipped, nor if they're spent waiting.
+fn check_every_piece_is_useful(start: Room, moves: [Move]) {
+  for at, move in moves {
+    :put(square, _) = move else continue
+    rest = moves[at + 1..]
+    for instead in [List<Move>(), [Move.wait]] {
+      before = (copy moves[..at]) + instead
+      expect not start.is_won_by(before + rest)
+      if rest.find(:lift(square)) is some(lift) {
+        expect not start.is_won_by(before + rest[..lift] + instead + rest[lift + 1..])
+      }
+    }
+  }
+}
+
+test "every piece in a room's solution is useful" {
+  set_time_limit(120s)
+  made = Puzzle(each(1..=60))
+  check_every_piece_is_useful(made.start, made.solution)
+}
+
+// A game that's some way into its solution, and has then had a few stray moves.
+fn game_astray(edit rng: Rng) -> Game {
+  var current = Game(Puzzle(rng.between(1, 1000)))
+  solution = copy current.puzzle.solution
+  for move in solution[..rng.below(solution.size)] { current.play(move) }
+  for _ in 0..rng.below(8) {
+    current.play(random_move(current.room, edit rng)) catch _ {}
+    if current.room.is_dog_awake() { _ = current.undo() }
+  }
+
+  current
+}
+
+test "so is every piece in a plan that's made later" (seed: Int) {
+  set_time_limit(120s)
+  var rng = random.new(seed), current = game_astray(edit rng)
+  _ = current.hint()
+  check_every_piece_is_useful(current.room, current.plan)
+}
