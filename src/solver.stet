@@ -171,18 +171,47 @@ fn Attempt.after(self, move: Move) -> Attempt? {
   if next.is_dog_awake() { none } else { Attempt { room: next, moves: (copy @moves) + [move] } }
 }
 
-// Drops moves until no single one can be spared, so that a hint never asks for busywork.
-fn without_needless_moves(start: Room, take found: List<Move>) -> List<Move> {
-  var moves = found, at = 0
-  while at < moves.size {
-    decreases (moves.size, moves.size - at)
+// A wait is less to ask of the player than a put or a lift.
+fn effort(moves: [Move]) -> Int { moves.size + moves.count(move => move != :wait) }
 
-    var shorter = copy moves
-    _ = shorter.remove(at)
-    (moves, at) = if start.is_won_by(shorter) { (shorter, 0) } else { (moves, at + 1) }
+// Drops moves until none can be spared, so that a hint never asks for busywork.
+fn without_needless_moves(start: Room, take found: List<Move>) -> List<Move> {
+  var moves = found
+  while easier_win(start, moves) is some(easier) {
+    decreases effort(moves)
+
+    moves = easier
   }
 
   moves
+}
+
+fn easier_win(start: Room, moves: [Move]) -> List<Move>? {
+  claim if result is some(easier) { effort(easier) < effort(moves) }
+
+  for waits_instead in [false, true] {
+    for skipped in 0..moves.size {
+      replay = replayed_without(start, moves, skipped, waits_instead)
+      if replay.room.is_won() and effort(replay.moves) < effort(moves) { return replay.moves }
+    }
+  }
+
+  none
+}
+
+// Leaves out one move, and also those that then can't be made, such as lifting a piece that was
+// never put down.
+fn replayed_without(start: Room, moves: [Move], skipped: Size, waits_instead: Bool) -> Attempt {
+  var current = Attempt { room: start }
+  for at, move in moves {
+    if at != skipped and current.after(move) is some(next) {
+      current = next
+    } else if waits_instead and current.after(:wait) is some(next) {
+      current = next
+    }
+  }
+
+  current
 }
 
 // Once a lift has been dropped, a later move may put a piece where it already stands. That's a
