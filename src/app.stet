@@ -68,16 +68,15 @@ spec fn App.took_turn_or_kept(self, earlier: App) -> Bool {
 pub fn App.put(edit self) {
   claim @took_turn_or_kept(old self)
 
-  if @game.room.tiles.at(@cursor) == :piece(@held_piece()) {
-    if @held_piece() is :filter(_) {
-      @notice = "That filter is there already."
-      return
-    }
+  // So a hint only has to ready the cursor and the piece.
+  spec readied = Move.put(old @cursor, (old self).held_piece())
+  claim if (old @game).room.allows(readied) { @game.room == (old @game).room.after(readied) }
 
-    if @game.room.refusal(:put(@cursor, @held_piece().turned())) is none { @turn_held_piece() }
-  }
-
-  @play(:put(@cursor, @held_piece()))
+  held = @held_piece()
+  piece = if @game.room.tiles.at(@cursor) == :piece(held) { held.turned() } else { held }
+  move: Move = :put(@cursor, piece)
+  if @game.room.refusal(move) is none { @slots[@chosen_slot] = piece }
+  @play(move)
 }
 
 pub fn App.lift(edit self) {

@@ -14,6 +14,7 @@ pub table Refusal | message: Str {
   dog_is_awake    | "The dog is awake."
   already_won     | "Every ornament is already lit."
   square_is_taken | "Something is already standing there."
+  already_there   | "That piece is there already."
   dog_is_there    | "The dog is lying there."
   dog_is_coming   | "The dog is about to step there."
   none_left       | "You have none of those left. Lift one from the floor first."
@@ -92,6 +93,7 @@ pub fn Room.is_won(self) -> Bool {
 pub spec fn Room.allows(self, move: Move) -> Bool {
   not @is_dog_awake() and not @is_won() and match move {
     :put(square, piece) => @tiles.at(square) is :empty | :piece(_)
+      and @tiles.at(square) != :piece(piece)
       and square != @sleeper.square
       and square != @dog_after_turn().square
       and (@tray.has(piece.kind()) or @tiles.at(square).holds(piece.kind()))
@@ -106,6 +108,7 @@ pub spec fn Room.is_true_reason(self, move: Move, reason: Refusal) -> Bool {
     :already_won => @is_won()
     :square_is_taken =>
       move is :put(square, _) and @tiles.at(square) is :furniture(_) | :ornament(_)
+    :already_there => move is :put(square, piece) and @tiles.at(square) == :piece(piece)
     :dog_is_there => move is :put(square, _) and square == @sleeper.square
     :dog_is_coming => move is :put(square, _)
       and @next_step is some(heading)
@@ -125,6 +128,7 @@ pub fn Room.refusal(self, move: Move) -> Refusal? {
     :put(square, piece) => {
       tile = @tiles.at(square)
       if tile is :furniture(_) | :ornament(_) { return :square_is_taken }
+      if tile == :piece(piece) { return :already_there }
       if square == @sleeper.square { return :dog_is_there }
       if square == @dog_after_turn().square { return :dog_is_coming }
       if not @tray.has(piece.kind()) and not tile.holds(piece.kind()) { return :none_left }

@@ -36,6 +36,10 @@ test "a piece can be turned or swapped where it stands" {
   expect room.after(:put(square("C1"), :prism(:east))).tray == [:mirror]
 }
 
+test "a piece can't be put where it already stands" {
+  expect room_of([`=.\`, "G"], [:mirror]).after(:put(square("C1"), falling)) fails :already_there
+}
+
 test "a move changes its own square, and no other" {
   room = room_of([`=.\#`, "G.b"], [:prism])
   expect room.after(:put(square("B1"), :prism(:south))).tiles == floor_of([`=v\#`, "G.b"])

@@ -20,7 +20,7 @@ pub fn solve(start: Room, goal: [Placement]) -> List<Move>? {
   claim if result is some(moves) { start.is_way_to_win(moves) }
 
   found = try search(start, goal)
-  moves = with_plain_waits(start, without_needless_moves(start, found))
+  moves = without_needless_moves(start, found)
   if not start.is_won_by(moves) { panic("the search only plays moves that the rules allow") }
   moves
 }
@@ -212,17 +212,4 @@ fn replayed_without(start: Room, moves: [Move], skipped: Size, waits_instead: Bo
   }
 
   current
-}
-
-// Once a lift has been dropped, a later move may put a piece where it already stands. That's a
-// wait.
-fn with_plain_waits(start: Room, moves: [Move]) -> List<Move> {
-  var current = start, result = List<Move>()
-  for move in moves {
-    is_idle = move is :put(square, piece) and current.tiles.at(square) == :piece(piece)
-    result.push(if is_idle { :wait } else { move })
-    current = current.after(move) catch _ { panic("these moves have been played before") }
-  }
-
-  result
 }

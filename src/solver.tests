@@ -53,7 +53,9 @@ test "a move that wins at once is found, whether it puts or lifts" {
   expect winning_move(room_of(["=...", "...G"], [:mirror])) is none
 }
 
-test "putting a piece where it already stands is called waiting" {
-  put: Move = :put(square("C1"), :mirror(:falling))
-  expect with_plain_waits(room_of(["=..", "G"], [:mirror]), [put, put]) == [put, :wait]
+test "a piece isn't lifted just to be put back" {
+  (first, second) = (square("C1"), square("C2"))
+  (put, finish) = (Move.put(first, :mirror(:falling)), Move.put(second, :mirror(:falling)))
+  start = room_of(["=..", "...W"], [:mirror, :mirror])
+  expect without_needless_moves(start, [put, :lift(first), put, finish]) == [put, finish]
 }

@@ -44,6 +44,7 @@ test "a piece is chosen, turned and put down" {
 test "Enter on the piece that's held turns it, if it can be turned" {
   expect tile_after("d\r\r", "B5") == :piece(:mirror(:falling))
   expect app_after("d2\r\r").game.turns == 1
+  expect screen_after("d2\r\r").contains("That piece is there already.")
 }
 
 test "an Enter that's refused doesn't turn the piece that's held" {
