@@ -51,6 +51,15 @@ test "a hint's words tell the truth about the move that its key makes" {
   }
 }
 
+test "a lure isn't said to be for the ornaments, though the same piece ends up there" {
+  var app = App(29)
+  expect take_hints(edit app, 3) == [
+    "Hint: put a prism pointing north on E7, to coax the dog. Press Enter.",
+    "Hint: let the dog take its step. Press z.",
+    "Hint: lift the piece on E7. Press x.",
+  ]
+}
+
 test "when the dog is awake, the hint is to undo" {
   // The filter draws the dog east, and the mirror sends the beam to meet it.
   var app = App(2)
