@@ -1,3 +1,4 @@
+import ./light { Light }
 import ./pictures { square }
 
 // Asks for a hint, does what its key does, and returns its words.
@@ -58,6 +59,29 @@ test "a lure isn't said to be for the ornaments, though the same piece ends up t
     "Hint: let the dog take its step. Press z.",
     "Hint: lift the piece on E7. Press x.",
   ]
+}
+
+test "a piece does what its hint says that it's for" {
+  set_time_limit(120s)
+  var app = App(each(1..=60)), turns = List<(Text, Square, room.Room)>()
+  while not app.game.room.is_won() {
+    words = take_hint(edit app)
+    turns.push((words, app.cursor, app.game.room))
+  }
+
+  end = app.game.room
+  for at, (words, place, then) in turns {
+    later = turns[at..].map(turn => turn.2)
+    if words.contains("to coax the dog") { expect later.any(each => each.sleeper != then.sleeper) }
+    if words.contains("for the ornaments") {
+      // It stays to the end, when some ornament needs it.
+      expect later.all(each => each.tiles.at(place) == then.tiles.at(place))
+      var tiles = copy end.tiles
+      tiles.set(place, :empty)
+      without = Light(tiles, end.sunbeam, end.sleeper.square)
+      expect end.ornaments().any(each => not without.lights(each.square, each.needs))
+    }
+  }
 }
 
 test "when the dog is awake, the hint is to undo" {
