@@ -133,6 +133,9 @@ fn App.hold(edit self, piece: Piece) {
 
 fn App.purpose(self, square: Square, piece: Piece) -> Str {
   if @game.room.is_won_by([:put(square, piece)]) { return "to finish" }
-  if @game.puzzle.goal.has(Placement { square, piece }) { return "for the ornaments" }
+
+  // A lure may stand just where the ornaments will need a piece later.
+  is_in_goal = @game.puzzle.goal.has(Placement { square, piece })
+  if is_in_goal and not @game.plans_to_change(square) { return "for the ornaments" }
   "to coax the dog"
 }

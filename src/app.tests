@@ -34,17 +34,19 @@ test "hints say what to do and why, from the first lure to the last piece" {
 
 test "a hint's words tell the truth about the move that its key makes" {
   var app = App(each(1..=9))
-  for move in copy app.game.puzzle.solution {
+  solution = copy app.game.puzzle.solution
+  for at, move in solution {
     expected = app.game.room.after(move)
     words = take_hint(edit app)
     expect app.game.room == expected and app.notice.is_empty()
     match move {
       :put(place, piece) => {
-        is_in_goal = app.game.puzzle.goal.has(Placement { square: place, piece })
+        is_final = app.game.puzzle.goal.has(Placement { square: place, piece })
+          and not solution[at + 1..].any(later => later.changes(place))
         expect words.contains("{piece.title()} on {place.name()}")
         expect words.contains("to finish") == expected.is_won()
-        expect words.contains("for the ornaments") == (is_in_goal and not expected.is_won())
-        expect words.contains("to coax the dog") == not (is_in_goal or expected.is_won())
+        expect words.contains("for the ornaments") == (is_final and not expected.is_won())
+        expect words.contains("to coax the dog") == not (is_final or expected.is_won())
       }
       :lift(place) => expect words.contains("lift the piece on {place.name()}")
       :wait => expect words.contains("let the dog take its step")

@@ -2,6 +2,7 @@
 import ./puzzle { Puzzle }
 import ./room { Move, Refusal, Room }
 import ./solver
+import ./grid
 
 pub type Hint = play(Move) | undo
 
@@ -107,6 +108,11 @@ pub fn Game.hint(edit self) -> Hint? {
   if @room.is_won() { return none }
   if @plan.is_empty() { @plan = @find_plan() else return :undo }
   :play(@plan[0])
+}
+
+// Whether a hint after the current one will change this square.
+pub fn Game.plans_to_change(self, square: grid.Square) -> Bool {
+  @plan.find_last_where(move => move.changes(square)) is some(at) and at > 0
 }
 
 fn Game.find_plan(self) -> List<Move>? {

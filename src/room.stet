@@ -10,6 +10,10 @@ pub type Move =
   | lift(Square)
   | wait
 
+pub fn Move.changes(self, square: Square) -> Bool {
+  self is :put(target, _) | :lift(target) and target == square
+}
+
 pub table Refusal | message: Str {
   dog_is_awake    | "The dog is awake."
   already_won     | "Every ornament is already lit."
