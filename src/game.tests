@@ -177,3 +177,11 @@ test "so is every piece in a plan that's made later" (seed: Int) {
   _ = current.hint()
   check_every_piece_is_useful(current.room, current.plan)
 }
+
+test "a dog that's fenced in by the player's pieces is no reason to undo" {
+  // These six moves leave the dog on F1, between a mirror on E1 and a prism on F2.
+  var current = Game(Puzzle(978))
+  for move in copy current.puzzle.solution[..6] { current.play(move) }
+  expect current.room.tiles.layout().map(placed => placed.square.name()) == ["E1", "F2"]
+  expect not follow_hints(edit current).has(:undo)
+}
