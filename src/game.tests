@@ -185,3 +185,24 @@ test "a dog that's fenced in by the player's pieces is no reason to undo" {
   expect current.room.tiles.layout().map(placed => placed.square.name()) == ["E1", "F2"]
   expect not follow_hints(edit current).has(:undo)
 }
+
+test "nor is any piece beside the dog that can just be lifted again" {
+  set_time_limit(120s)
+  var current = Game(Puzzle(each(1..=13)))
+  for move in copy current.puzzle.solution {
+    // A piece in the shade changes no light, and so a dog that's at rest stays at rest.
+    var fenced = copy current
+    for side in grid.Heading.all {
+      square = fenced.room.sleeper.square.neighbor(side) else continue
+      kind = fenced.room.tray.first() else break
+      if fenced.room.next_step is none
+          and fenced.room.tiles.is_empty(square)
+          and fenced.room.beams.color_at(square) == :dark {
+        fenced.play(:put(square, kind.pieces()[0]))
+      }
+    }
+
+    expect fenced.hint() is some(:play(_))
+    current.play(move)
+  }
+}
