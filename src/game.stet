@@ -121,7 +121,10 @@ fn Game.find_plan(self) -> List<Move>? {
   if @turns == 0 { return @puzzle.solution }
   if @room.is_dog_awake() { return none }
   if solver.winning_move(@room) is some(move) { return [move] }
-  solver.solve(@room, @puzzle.goal)
+
+  // Neither search finds all that the other does. The second frees a dog that pieces have fenced
+  // in, and the generator does without it, since it would change some of the numbered rooms.
+  solver.solve(@room, @puzzle.goal) else solver.solve(@room, @puzzle.goal, :past_pieces)
 }
 
 // A player who does as each hint says, from any position. It's here to be proved, and the game

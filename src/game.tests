@@ -206,3 +206,12 @@ test "nor is any piece beside the dog that can just be lifted again" {
     current.play(move)
   }
 }
+
+test "nor is any position on the way through a room's own solution" {
+  set_time_limit(120s)
+  var current = Game(Puzzle(each(3, 7, 9, 55, 1908)))
+  for move in copy current.puzzle.solution {
+    expect current.find_plan() is not none
+    current.play(move)
+  }
+}

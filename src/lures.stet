@@ -18,10 +18,19 @@ spec fn Route.pieces_left(self) -> Int {
 
 type Search { room: read Room, owned: List<Kind>, near_dog: List<Square> }
 
+// Which squares count as within the dog's reach.
+pub type Reach =
+  | around_pieces  // Those that it could walk to now.
+  | past_pieces    // Those that it could walk to if the pieces were lifted.
+
 // Each lure starts from a floor with no pieces on it.
-pub fn find(room: Room) -> List<List<Placement>> {
-  owned = room.all_pieces()
-  search = Search { room, owned, near_dog: room.sleeper.squares_in_reach(room.tiles) }
+pub fn find(room: Room, reach: Reach) -> List<List<Placement>> {
+  var tiles = copy room.tiles
+  if reach == :past_pieces {
+    for placed in room.tiles.layout() { tiles.set(placed.square, :empty) }
+  }
+
+  search = Search { room, owned: room.all_pieces(), near_dog: room.sleeper.squares_in_reach(tiles) }
   var found = List<List<Placement>>()
   search.follow(room.sunbeam, Route {}, edit found)
   found

@@ -4,7 +4,7 @@
 import ./dog { Dog }
 import ./floor { Kind, Piece, Placement }
 import ./grid
-import ./lures
+import ./lures { Reach }
 import ./room { Move, Room }
 
 // These bound the search, so that a hint comes at once.
@@ -15,11 +15,11 @@ const max_waits = 6
 type Attempt { room: Room, moves: List<Move> = [] }
 
 // Returns none if the search finds nothing, which doesn't show that there's no way.
-pub fn solve(start: Room, goal: [Placement]) -> List<Move>? {
+pub fn solve(start: Room, goal: [Placement], reach: Reach = :around_pieces) -> List<Move>? {
   claim terminates
   claim if result is some(moves) { start.is_way_to_win(moves) }
 
-  found = try search(start, goal)
+  found = try search(start, goal, reach)
   moves = without_needless_moves(start, found)
   if not start.is_won_by(moves) { panic("the search only plays moves that the rules allow") }
   moves
@@ -82,23 +82,23 @@ fn pieces_of(kinds: [Kind]) -> List<Piece> {
   pieces
 }
 
-fn search(start: Room, goal: [Placement]) -> List<Move>? {
+fn search(start: Room, goal: [Placement], reach: Reach) -> List<Move>? {
   var attempts: List<Attempt> = [Attempt { room: start }], tried = Set.of([start.sleeper])
   for lure_count in 0..=max_lures {
     wins = attempts.filter_map(attempt => attempt.arranged(goal)).filter(end => end.room.is_won())
     if wins.min_by(win => win.moves.size) is some(best) { return best.moves }
-    if lure_count < max_lures { attempts = lured_elsewhere(attempts, edit tried) }
+    if lure_count < max_lures { attempts = lured_elsewhere(attempts, reach, edit tried) }
   }
 
   none
 }
 
 // Returns the shortest way, by one more lure, to each place where the dog hasn't yet lain.
-fn lured_elsewhere(attempts: [Attempt], edit tried: Set<Dog>) -> List<Attempt> {
+fn lured_elsewhere(attempts: [Attempt], reach: Reach, edit tried: Set<Dog>) -> List<Attempt> {
   var shortest = Map<Dog, Attempt>()
   for attempt in attempts {
     // The pieces that are on the floor may be a lure already.
-    for lure in [attempt.room.tiles.layout()] + lures.find(attempt.room) {
+    for lure in [attempt.room.tiles.layout()] + lures.find(attempt.room, reach) {
       lured = attempt.arranged(lure) else continue
       sleeper = lured.room.sleeper
       if tried.has(sleeper) { continue }
