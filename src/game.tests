@@ -136,17 +136,18 @@ test "room 55's hints don't put a mirror down in the shade, just to lift it agai
   expect not follow_hints(edit current).has(:play(:put(pictures.square("C6"), :mirror(:falling))))
 }
 
-// Each piece has to make a difference, so the moves mustn't win without it: neither if its turns
-// are skipped, nor if they're spent waiting.
+// Each piece has to make a difference, so the moves mustn't win without it, whether its turns are
+// skipped, or spent waiting, or on lifting the piece that it would have replaced.
 fn check_every_piece_is_useful(start: Room, moves: [Move]) {
   for at, move in moves {
     :put(square, _) = move else continue
     rest = moves[at + 1..]
-    for instead in [List<Move>(), [Move.wait]] {
+    for instead in [List<Move>(), [Move.wait], [Move.lift(square)]] {
       before = (copy moves[..at]) + instead
       expect not start.is_won_by(before + rest)
       if rest.find(:lift(square)) is some(lift) {
-        expect not start.is_won_by(before + rest[..lift] + instead + rest[lift + 1..])
+        expect not start.is_won_by(before + rest[..lift] + rest[lift + 1..])
+        expect not start.is_won_by(before + rest[..lift] + [Move.wait] + rest[lift + 1..])
       }
     }
   }
@@ -155,6 +156,12 @@ fn check_every_piece_is_useful(start: Room, moves: [Move]) {
 test "every piece in a room's solution is useful" {
   set_time_limit(120s)
   made = Puzzle(each(1..=60))
+  check_every_piece_is_useful(made.start, made.solution)
+}
+
+test "so are those in two rooms where it's harder to see" {
+  // One had a put that only passed the time, and the other one that only displaced a filter.
+  made = Puzzle(each(5307, 5595))
   check_every_piece_is_useful(made.start, made.solution)
 }
 
