@@ -189,24 +189,35 @@ fn without_needless_moves(start: Room, take found: List<Move>) -> List<Move> {
 fn easier_win(start: Room, moves: [Move]) -> List<Move>? {
   claim if result is some(easier) { effort(easier) < effort(moves) }
 
-  for waits_instead in [false, true] {
-    for skipped in 0..moves.size {
-      replay = replayed_without(start, moves, skipped, waits_instead)
-      if replay.room.is_won() and effort(replay.moves) < effort(moves) { return replay.moves }
+  for waits_if_stuck in [false, true] {
+    for at, move in moves {
+      for instead in stand_ins(move) {
+        replay = replayed(start, (copy moves[..at]) + instead + moves[at + 1..], waits_if_stuck)
+        if replay.room.is_won() and effort(replay.moves) < effort(moves) { return replay.moves }
+      }
     }
   }
 
   none
 }
 
-// Leaves out one move, and also those that then can't be made, such as lifting a piece that was
-// never put down.
-fn replayed_without(start: Room, moves: [Move], skipped: Size, waits_instead: Bool) -> Attempt {
+// What might do as well as this move, if it only passes the time or clears a square.
+fn stand_ins(move: Move) -> List<List<Move>> {
+  match move {
+    :put(square, _) => [[], [:wait], [:lift(square)]]
+    :lift(_) => [[], [:wait]]
+    :wait => [[]]
+  }
+}
+
+// Skips, or waits out, any move that would wake the dog or can't be made, such as lifting a piece
+// that was never put down.
+fn replayed(start: Room, moves: [Move], waits_if_stuck: Bool) -> Attempt {
   var current = Attempt { room: start }
-  for at, move in moves {
-    if at != skipped and current.after(move) is some(next) {
+  for move in moves {
+    if current.after(move) is some(next) {
       current = next
-    } else if waits_instead and current.after(:wait) is some(next) {
+    } else if waits_if_stuck and current.after(:wait) is some(next) {
       current = next
     }
   }
