@@ -28,7 +28,7 @@ pub table ink(shade: Color) -> tui.Color {
   :dark    => :numbered(240)
   :red     => :numbered(196)
   :green   => :numbered(46)
-  :blue    => :numbered(33)
+  :blue    => :numbered(63)
   :yellow  => :numbered(226)
   :cyan    => :numbered(51)
   :magenta => :numbered(201)
