@@ -127,6 +127,10 @@ test "? shows the rules, and the key that closes them does nothing else" {
   expect screen_after("?" + each("\r", "d", "?", "\x1b")) == screen_after("")
 }
 
+test "Shift-Tab closes the rules, like any other key" {
+  expect screen_after("?\x1b[Z") == screen_after("")
+}
+
 test "the game follows the window as it shrinks and grows" {
   var app = App.new(1), session = ui.Session.new((80, 24))
   for columns in [80, 40, 100] {
