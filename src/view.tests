@@ -131,6 +131,15 @@ test "Shift-Tab closes the rules, like any other key" {
   expect screen_after("?\x1b[Z") == screen_after("")
 }
 
+test "every key closes the rules, except q and those with Ctrl" (key: tui.Key, mods: tui.Mods) {
+  var app = App.new(1), session = ui.Session.new((80, 24))
+  session.send_keys("?")
+  session.send_event(:key(key, mods))
+  _ = session.render((edit provider) => with ui.View = edit provider { show(edit app) })
+  expect app.is_reading_guide == (mods.has_ctrl or (key, mods) is (:char('q'), :plain))
+  expect app.game.turns == 0
+}
+
 test "the game follows the window as it shrinks and grows" {
   var app = App.new(1), session = ui.Session.new((80, 24))
   for columns in [80, 40, 100] {
