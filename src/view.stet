@@ -54,8 +54,8 @@ pub fn show(edit app: App) {
 // Keys with Ctrl are left alone, so that Ctrl-C and Ctrl-Z still work.
 fn handle_guide_keys(edit app: App) {
   ui.intercept_keys(event => {
-    :key(key, :plain) = event else return false
-    if key == :char('q') { return false }
+    :key(key, mods) = event else return false
+    if mods.has_ctrl or (key == :char('q') and mods == :plain) { return false }
     app.is_reading_guide = false
     true
   })
