@@ -12,6 +12,16 @@ SPEC.md is a short brief. These are the readings that were chosen, and the owner
 - **What does a prism do with light that isn't white?** Each of red, green and blue leaves by its
   own side, whichever side it came in by. So a prism also splits mixtures, and can close a loop.
 - **Do ornaments stop light?** No, they're glass. One sunbeam could otherwise light only three.
+- **Does a useful hint have to be the quickest way?** No. The hints keep to their plan, so in 31 of
+  the first 10,000 rooms (486 is one) they pass over a move that would win at once. Each hint could
+  look for such a move first.
+- **May a hint say to undo when the room can still be won?** Yes, if its search finds no way on, as
+  after the first four moves of room 5595's solution, played without hints. With the dog asleep, it
+  said to undo in 2 of 10,000 random positions. A wider search would make those hints slower.
+- **Should `n`, `p` and `q` ask first?** They don't, so one slip loses a room's turns, though `c`
+  can be undone. The game could ask, or remember the rooms that you've left.
+- **Does it have to be playable without color?** Only a red beam has a mark of its own. For the
+  others you'd have to read the line about the cursor's square. Beams could carry letters.
 
 ## Rules that must always hold
 1. An ornament lights only when exactly its colors reach it: none missing, and none extra.
@@ -27,7 +37,8 @@ SPEC.md is a short brief. These are the readings that were chosen, and the owner
 - The dog faces the way that it last stepped. Between equally near patches it goes straight on, or
   else left, right or back.
 - The dog can't walk through furniture, ornaments or pieces, and doesn't feel warmth through them.
-- The dog doesn't avoid a step that puts its face in the light, but the screen warns of one.
+- The dog doesn't avoid a step that puts its face in the light, but the screen warns of one. The
+  warning is of what waiting would do, and your move can still prevent that, or cause it.
 - A room is won as soon as every ornament is lit, even if the dog was about to step into a beam.
 - Putting a piece on another swaps them, in one turn. Clearing the room can be undone.
 - Rooms 1 to 4 always have a red filter. Later ones have only the pieces that the ornaments need.
@@ -35,5 +46,7 @@ SPEC.md is a short brief. These are the readings that were chosen, and the owner
 - The hints keep to one plan while you follow them. A new plan is a move that wins at once if there
   is one, and otherwise leads to the layout that the room was made from. A hint says to undo if the
   dog is awake or it finds no way on.
+- A hint says that a piece is "for the ornaments" if it's in the room's layout and the plan leaves it
+  there, and "to finish" if it wins. Any other is "to coax the dog", even if it only shields the dog.
 - Leaving a room forgets its turns.
 - While the window is smaller than 80×24, no key plays.
