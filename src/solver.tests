@@ -59,3 +59,11 @@ test "a piece isn't lifted just to be put back" {
   start = room_of(["=..", "...W"], [:mirror, :mirror])
   expect without_needless_moves(start, [put, :lift(first), put, finish]) == [put, finish]
 }
+
+test "a piece isn't put down just to displace another" {
+  // The mirror is in the shade, so it only has to go back to the tray.
+  start = room_of(["=..", "..W", "/"], [:prism])
+  finish = Move.put(square("C1"), :mirror(:falling))
+  expect without_needless_moves(start, [:put(square("A3"), :prism(:east)), finish])
+    == [:lift(square("A3")), finish]
+}
