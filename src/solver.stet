@@ -171,8 +171,14 @@ fn Attempt.after(self, move: Move) -> Attempt? {
   if next.is_dog_awake() { none } else { Attempt { room: next, moves: (copy @moves) + [move] } }
 }
 
-// A wait is less to ask of the player than a put or a lift.
-fn effort(moves: [Move]) -> Int { moves.size + moves.count(move => move != :wait) }
+// A wait is less to ask of the player than a lift, and a lift less than a put.
+fn effort(moves: [Move]) -> Int {
+  moves.sum(move => match move {
+    :wait => 1
+    :lift(_) => 2
+    :put(_, _) => 3
+  })
+}
 
 // Drops moves until none can be spared, so that a hint never asks for busywork.
 fn without_needless_moves(start: Room, take found: List<Move>) -> List<Move> {
