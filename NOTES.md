@@ -46,7 +46,7 @@ SPEC.md is a short brief. These are the readings that were chosen, and the owner
 - The hints keep to one plan while you follow them. A new plan is a move that wins at once if there
   is one, and otherwise leads to the layout that the room was made from. A hint says to undo if the
   dog is awake or it finds no way on.
-- A hint says that a piece is "for the ornaments" if it's in the room's layout and the plan leaves it
-  there, and "to finish" if it wins. Any other is "to coax the dog", even if it only shields the dog.
+- A hint says that a piece is "for the ornaments" if it's in the room's layout and the plan leaves
+  it there, and "to finish" if it wins. Any other is "to coax the dog", even a mere shield for it.
 - Leaving a room forgets its turns.
 - While the window is smaller than 80×24, no key plays.

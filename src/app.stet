@@ -68,7 +68,7 @@ spec fn App.took_turn_or_kept(self, earlier: App) -> Bool {
 pub fn App.put(edit self) {
   claim @took_turn_or_kept(old self)
 
-  // So a hint only has to ready the cursor and the piece.
+  // An allowed put is played as it is, so a hint only has to ready the cursor and the piece.
   spec readied = Move.put(old @cursor, (old self).held_piece())
   claim if (old @game).room.allows(readied) { @game.room == (old @game).room.after(readied) }
 

@@ -1,8 +1,8 @@
 // One room in play, with the turns so far.
+import ./grid { Square }
 import ./puzzle { Puzzle }
 import ./room { Move, Refusal, Room }
 import ./solver
-import ./grid
 
 pub type Hint = play(Move) | undo
 
@@ -111,7 +111,7 @@ pub fn Game.hint(edit self) -> Hint? {
 }
 
 // Whether a hint after the current one will change this square.
-pub fn Game.plans_to_change(self, square: grid.Square) -> Bool {
+pub fn Game.plans_to_change(self, square: Square) -> Bool {
   @plan.find_last_where(move => move.changes(square)) is some(at) and at > 0
 }
 
