@@ -12,7 +12,7 @@ SPEC.md is a short brief. These are the readings that were chosen, and the owner
 - **What does a prism do with light that isn't white?** Each of red, green and blue leaves by its
   own side, whichever side it came in by. So a prism also splits mixtures, and can close a loop.
 - **Do ornaments stop light?** No, they're glass. One sunbeam could otherwise light only three.
-- **Does a useful hint have to be the quickest way?** No. The hints keep to their plan, so in 31 of
+- **Does a useful hint have to be the quickest way?** No. The hints keep to their plan, so in 28 of
   the first 10,000 rooms (486 is one) they pass over a move that would win at once. Each hint could
   look for such a move first.
 - **May a hint say to undo when the room can still be won?** Yes, if its search finds no way on, as
