@@ -1,27 +1,11 @@
 # Notes
 
 ## Open questions about the spec
-SPEC.md is a short brief. These are the readings that were chosen, and the owner may want others.
-
-- **What is a red patch, and what is nearby?** A patch is a free square whose light adds up to
-  exactly red, so white, yellow and magenta don't draw the dog. Nearby is three steps' walk.
-- **When does the dog move, if its move is always shown?** It takes the step that's shown in the
-  same turn as your move, whatever your move does to the light. So you can't put a piece on the
-  square that it's about to step on.
-- **What follows when the dog wakes?** Play stops until you undo or start the room again.
-- **What does a prism do with light that isn't white?** Each of red, green and blue leaves by its
-  own side, whichever side it came in by. So a prism also splits mixtures, and can close a loop.
-- **Do ornaments stop light?** No, they're glass. One sunbeam could otherwise light only three.
-- **Does a useful hint have to be the quickest way?** No. The hints keep to their plan, so in 28 of
-  the first 10,000 rooms (486 is one) they pass over a move that would win at once. Each hint could
-  look for such a move first.
-- **May a hint say to undo when the room can still be won?** Yes, if its search finds no way on, as
-  after the first four moves of room 5595's solution, played without hints. With the dog asleep, it
-  said to undo in 2 of 10,000 random positions. A wider search would make those hints slower.
-- **Should `n`, `p` and `q` ask first?** They don't, so one slip loses a room's turns, though `c`
-  can be undone. The game could ask, or remember the rooms that you've left.
-- **Does it have to be playable without color?** Only a red beam has a mark of its own. For the
-  others you'd have to read the line about the cursor's square. Beams could carry letters.
+- **Should damage that appears during play end the game at once?** It doesn't. It counts as a save
+  that fails, so the file is left alone and play goes on under the warning. If it's still damaged
+  when I quit, the game names it and exits with 1.
+- **Does a hint change the position, when two games play one room?** No. Only a turn, an undo or a
+  clearing does, so `h` in a game that has fallen behind can't wipe out the other's turns.
 
 ## Rules that must always hold
 1. An ornament lights only when exactly its colors reach it: none missing, and none extra.
@@ -30,9 +14,23 @@ SPEC.md is a short brief. These are the readings that were chosen, and the owner
 4. The move that I'm shown for the dog is the move that it makes.
 5. The dog wakes when light hits its face, and only then, and I can't win while it's awake.
 6. Every room can be won with the pieces that I'm given, and none without moving the dog.
-7. If I keep following the hints, from any position, I win.
+7. If I keep following the hints, from any position, even a restored one, I win.
+8. Leaving a room or quitting, and then coming back, changes nothing about the room, its undo or its
+   mark of help.
+9. No save, whatever is in it, gives a position that legal moves couldn't reach.
+10. A room's stars never fall and its best never rises, and play improves them only by a win that
+    earned it.
 
 ## Other rules that a player would notice
+- A red patch is a free square whose light adds up to exactly red, so white, yellow and magenta
+  don't draw the dog. Nearby is three steps' walk.
+- The dog takes the step that's shown in the same turn as your move, whatever your move does to the
+  light. So you can't put a piece on the square that it's about to step on.
+- When the dog wakes, play stops until you undo or clear the room. The screen says so, in place of
+  a hint.
+- Each of red, green and blue leaves a prism by its own side, whichever side it came in by. So a
+  prism also splits mixtures, and can close a loop.
+- Ornaments are glass, and don't stop light.
 - A turn is the move and the dog's step together. The light is traced once, after both.
 - The dog faces the way that it last stepped. Between equally near patches it goes straight on, or
   else left, right or back.
@@ -44,9 +42,19 @@ SPEC.md is a short brief. These are the readings that were chosen, and the owner
 - Rooms 1 to 4 always have a red filter. Later ones have only the pieces that the ornaments need.
 - From room 10 on, rooms are as hard as 6, 7, 8 and 9 in turn. Any room can be played, won or not.
 - The hints keep to one plan while you follow them. A new plan is a move that wins at once if there
-  is one, and otherwise leads to the layout that the room was made from. A hint says to undo if the
-  dog is awake or it finds no way on.
+  is one, and otherwise leads to the layout that the room was made from. It needn't be the quickest.
+- A hint says to undo if it finds no way on, which may rarely be needless.
 - A hint says that a piece is "for the ornaments" if it's in the room's layout and the plan leaves
   it there, and "to finish" if it wins. Any other is "to coax the dog", even a mere shield for it.
-- Leaving a room forgets its turns.
+- The hints' plan is kept with the room, so they carry on where they left off.
+- `n`, `p` and `q` don't ask first.
+- At 0 turns, `c` is a clearing that can be undone if it removes the mark of help, and otherwise
+  does nothing. A win that undo brings back is described by the mark as it then stands.
+- A game picks up what another has saved when it enters a room or opens the list. The position on
+  its screen never changes by itself.
+- The room that I was last in is where any game last started, went, played or quit.
+- A save that failed is tried again at each change, every second, and on quitting.
+- Damage to the save is found at the start. But if it's intact and holds moves that a room doesn't
+  allow, that's found on entering the room, and the game then names it and exits with 1.
+- In the list, `w` and `s` choose too, and `q` quits. Choosing, or a refusal, drops what was typed.
 - While the window is smaller than 80×24, no key plays.
