@@ -86,15 +86,24 @@ test "a piece does what its hint says that it's for" {
   }
 }
 
-test "when the dog is awake, the hint is to undo" {
+test "when the dog is awake, there's no hint, and asking doesn't count" {
   // The filter draws the dog east, and the mirror sends the beam to meet it.
   var app = App(2)
   app.play(:put(square("C8"), :filter(:red)))
   app.wait()
   app.play(:put(square("C4"), :mirror(:falling)))
   expect app.game.room.is_dog_awake()
-  expect take_hint(edit app) == "Hint: take back your last turn. Press u."
+  app.show_hint()
+  expect app.notice.is_empty() and not app.game.is_helped
+  app.undo()
   expect not app.game.room.is_dog_awake() and app.game.turns == 2
+}
+
+test "a hint that finds no way on says to undo, and counts as help" {
+  var app = App(5595)
+  for move in copy app.game.puzzle.solution[..4] { app.play(move) }
+  expect take_hint(edit app) == "Hint: take back your last turn. Press u."
+  expect app.game.turns == 3 and app.game.is_helped
 }
 
 test "each kind of piece in a room has one slot, which a digit can choose" {

@@ -6,12 +6,18 @@ import ./solver
 
 pub type Hint = play(Move) | undo
 
-type Snapshot { room: Room, turns: Size }
+// What one undo takes back.
+pub type Step = turn(Move) | clearing(was_helped: Bool)
+
+// A position, and the step that led on from it.
+type Snapshot { room: Room, turns: Size, step: Step }
 
 pub type Game {
   pub readonly puzzle: Frozen<Puzzle>,
   pub readonly room: Room,
   pub readonly turns: Size = 0,
+  // A hint has been shown, and no clearing has removed that mark.
+  pub readonly is_helped: Bool = false,
   // What each undo goes back to. They're shared, since the screen copies the game at every key.
   past: List<Frozen<Snapshot>> = [],
   // What's left of the moves that the last hint came from. It's kept while the player follows it,
@@ -35,8 +41,12 @@ spec fn Game.follows(self, earlier: Game) -> Bool {
     and @past[..@past.size - 1] == earlier.past
 }
 
+spec fn Game.has_just_removed_mark(self) -> Bool {
+  @past.last() is some(last) and last.step is :clearing(true)
+}
+
 pub fn Game.new(take puzzle: Puzzle) -> Game {
-  claim result.room == (old puzzle).start and result.past.is_empty()
+  claim result.room == (old puzzle).start and result.past.is_empty() and not result.is_helped
 
   Game { room: puzzle.start, puzzle: Frozen.of(puzzle) }
 }
@@ -48,20 +58,20 @@ pub fn Game.play(edit self, move: Move) {
     @room == (old @room).after(move) and @turns == old @turns + 1
   }
 
-  claim if succeeds { @follows(old self) }
+  claim if succeeds { @follows(old self) and @is_helped == old @is_helped }
   claim if fails Refusal(reason) { @room.is_true_reason(move, reason) }
   claim if fails { identical(self, old self) }
 
   next = @room.after(move)
   rest: List<Move> = if @plan.first() == move { copy @plan[1..] } else { [] }
-  @advance(next, @turns + 1)
+  @advance(:turn(move), next, @turns + 1)
   @plan = rest
 }
 
-fn Game.advance(edit self, take next: Room, turns: Size) {
+fn Game.advance(edit self, step: Step, take next: Room, turns: Size) {
   proved require if turns == 0 { next == @puzzle.start }
 
-  @past.push(Frozen.of(Snapshot { room: replace(edit @room, next), turns: @turns }))
+  @past.push(Frozen.of(Snapshot { room: replace(edit @room, next), turns: @turns, step }))
   @turns = turns
   @plan.clear()
 }
@@ -75,26 +85,36 @@ pub fn Game.undo(edit self) -> Bool {
     identical(self, old self) and @room == @puzzle.start
   }
 
+  // It never removes the mark of help, and only brings back one that a clearing removed.
+  claim @is_helped == (old @is_helped or (old self).has_just_removed_mark())
+
   earlier = @past.pop() else return false
   (@room, @turns) = (earlier.room, earlier.turns)
+  if earlier.step is :clearing(true) { @is_helped = true }
   @plan.clear()
   true
 }
 
 // This can be undone too, since it's only one slip of the finger.
 pub fn Game.restart(edit self) {
-  claim @room == @puzzle.start and @turns == 0
-  claim if old @turns == 0 { identical(self, old self) } else { @follows(old self) }
+  claim @room == @puzzle.start and @turns == 0 and not @is_helped
+  claim if old @turns == 0 and not old @is_helped {
+    identical(self, old self)
+  } else {
+    @follows(old self) and @has_just_removed_mark() == old @is_helped
+  }
 
-  if @turns == 0 { return }
-  @advance(@puzzle.start, 0)
+  if @turns == 0 and not @is_helped { return }
+  @advance(:clearing(@is_helped), @puzzle.start, 0)
+  @is_helped = false
 }
 
 // Returns the first move of a way to win, or says to undo if none is found. Undoing leads back to
-// the start, where one is known. Returns none once the room is won.
+// the start, where one is known. Returns none if the room is won or the dog is awake.
 pub fn Game.hint(edit self) -> Hint? {
-  claim (result is none) == (old @room).is_won()
-  claim identical(self, Game { ..old self, plan: @plan })
+  claim (result is none) == ((old @room).is_won() or (old @room).is_dog_awake())
+  claim @is_helped == (old @is_helped or result is not none)
+  claim identical(self, Game { ..old self, plan: @plan, is_helped: @is_helped })
   claim if result is some(:play(move)) { @plan.first() == move and @room.allows(move) }
   claim if result is some(:undo) { not @past.is_empty() }
 
@@ -105,7 +125,8 @@ pub fn Game.hint(edit self) -> Hint? {
     }
   }
 
-  if @room.is_won() { return none }
+  if @room.is_won() or @room.is_dog_awake() { return none }
+  @is_helped = true
   if @plan.is_empty() { @plan = @find_plan() else return :undo }
   :play(@plan[0])
 }
@@ -119,7 +140,6 @@ fn Game.find_plan(self) -> List<Move>? {
   claim if result is some(moves) { @room.is_way_to_win(moves) } else { @turns > 0 }
 
   if @turns == 0 { return @puzzle.solution }
-  if @room.is_dog_awake() { return none }
   if solver.winning_move(@room) is some(move) { return [move] }
 
   // Neither search finds all that the other does. The second frees a dog that pieces have fenced
@@ -136,7 +156,8 @@ pub fn Game.win_by_hints(edit self) {
   loop {
     decreases (if @plan.is_empty() and not @room.is_won() { 1 + @past.size } else { 0 }, @plan.size)
 
-    advice = @hint() else return
+    // With the dog awake, the screen says to undo without being asked.
+    advice = (if @room.is_dog_awake() { some(Hint.undo) } else { @hint() }) else return
     match advice {
       :play(move) => @play(move)
       :undo => _ = @undo()

@@ -30,9 +30,44 @@ test "starting again puts everything back, and can be undone" {
   expect current.undo() and current.room == before and current.turns == 5
 }
 
-// Follows the hints to a win, and returns them.
+test "a hint marks the attempt, and no turn or undo removes the mark" {
+  var current = Game(Puzzle(2))
+  current.play(:wait)
+  expect not current.is_helped
+  expect current.hint() is not none and current.is_helped
+  current.play(:wait)
+  while current.undo() { expect current.is_helped }
+  expect current.turns == 0 and current.is_helped
+}
+
+test "clearing removes the mark, even at 0 turns, and undoing that brings it back" {
+  var current = Game(Puzzle(2))
+  turns = each(0, 1)
+  for _ in 0..turns { current.play(:wait) }
+  _ = current.hint()
+  current.restart()
+  current.restart()
+  expect not current.is_helped
+  expect current.undo() and current.is_helped and current.turns == turns
+}
+
+test "a hint after a clearing still counts when the clearing is undone" {
+  var current = Game(Puzzle(2))
+  current.play(:wait)
+  current.restart()
+  asks = each(false, true)
+  if asks { _ = current.hint() }
+  expect current.undo() and current.turns == 1 and current.is_helped == asks
+}
+
+// Follows the hints to a win, and returns them, after the undo that a woken dog calls for.
 fn follow_hints(edit current: Game) -> List<Hint> {
   var hints = List<Hint>()
+  if current.room.is_dog_awake() {
+    expect current.hint() is none and current.undo()
+    hints.push(:undo)
+  }
+
   while current.hint() is some(hint) {
     expect current.hint() == hint and hints.size < 100
     hints.push(hint)

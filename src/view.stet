@@ -110,8 +110,9 @@ fn draw(app: App) -> Frame {
 
 fn draw_game(edit frame: Frame, app: App) {
   frame.put(board.width + 2, 0, "Room {app.game.puzzle.number}", palette.muted)
-  turns = app.game.turns.with_noun("turn", "turns")
-  frame.put(board.width - turns.size, 0, turns, palette.muted)
+  attempt = line(if app.game.is_helped { "Helped  " } else { "" })
+    + line(app.game.turns.with_noun("turn", "turns"), palette.muted)
+  frame.put_row(board.width - tui.row_width(attempt), 0, attempt)
   frame.put_frame(0, 1, board.draw(app.game.room, app.cursor))
   for y, runs in panel.lines(app) { frame.put_row(board.width + 2, 1 + y, runs) }
 

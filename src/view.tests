@@ -233,3 +233,8 @@ test "no mark has the color of what's behind it" {
     expect runs.all(run => run.text.is_blank() or run.style.color != run.style.background)
   }
 }
+
+test "the screen says when the attempt is helped" {
+  expect screen_after(each("h", "hd", "zhu", "hcu")).contains("Helped")
+  expect not screen_after(each("", "z", "hc", "hzc")).contains("Helped")
+}
