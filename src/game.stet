@@ -109,6 +109,28 @@ pub fn Game.restart(edit self) {
   @is_helped = false
 }
 
+// All that has to be kept of a game. It holds no position, so only the rules can give one.
+pub data History { steps: List<Step> = [], is_helped: Bool = false, plan: List<Move> = [] }
+
+pub fn Game.history(self) -> History {
+  History { steps: @past.map(earlier => earlier.step), is_helped: @is_helped, plan: @plan }
+}
+
+// Plays the history out again. Returns none if the rules don't allow it.
+pub fn Game.restore(take puzzle: Puzzle, history: History) -> Game? {
+  var game = Game(puzzle)
+  for step in history.steps {
+    match step {
+      :turn(move) => game.play(move) catch _ { return none }
+      :clearing(_) => game.advance(step, game.puzzle.start, 0)
+    }
+  }
+
+  if not history.plan.is_empty() and not game.room.is_won_by(history.plan) { return none }
+  (game.is_helped, game.plan) = (history.is_helped, history.plan)
+  game
+}
+
 // Returns the first move of a way to win, or says to undo if none is found. Undoing leads back to
 // the start, where one is known. Returns none if the room is won or the dog is awake.
 pub fn Game.hint(edit self) -> Hint? {

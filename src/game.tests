@@ -150,6 +150,47 @@ test "following the hints wins after any mix of hints, blunders and undos" (seed
   _ = follow_hints(edit current)
 }
 
+test "a restored game is the same game, and its hints win" (seed: Int) {
+  set_time_limit(120s)
+  var rng = random.new(seed)
+  made = Puzzle(rng.between(1, 4))
+  var current = Game(made)
+  for _ in 0..rng.below(40) {
+    match rng.below(10) {
+      0 | 1 => _ = current.undo()
+      2 => current.restart()
+      3 | 4 => if current.hint() is some(:play(move)) { current.play(move) }
+      else => current.play(random_move(current.room, edit rng)) catch _ {}
+    }
+  }
+
+  var restored = Game.restore(made, current.history()) else panic("its own history was refused")
+  expect restored == current
+  _ = follow_hints(edit restored)
+}
+
+test "the hints keep to their plan, though the game is restored before each" {
+  // A new search from four moves into this plan would say to undo the fourth.
+  made = Puzzle(5595)
+  var current = Game(made)
+  for move in made.solution {
+    current = Game.restore(made, current.history()) else panic("its own history was refused")
+    expect current.hint() == :play(move)
+    current.play(move)
+  }
+}
+
+test "a history is refused if a move isn't allowed, or its plan doesn't win" {
+  made = Puzzle(2)
+  on_the_dog = Move.put(made.start.sleeper.square, :mirror(:rising))
+  history = each(
+    History { steps: [:turn(on_the_dog), :clearing(false)] },
+    History { steps: made.solution.map(move => Step.turn(move)) + [Step.turn(:wait)] },
+    History { is_helped: true, plan: [:wait] },
+  )
+  expect Game.restore(made, history) is none
+}
+
 test "a hint carries on from a stray piece, and doesn't ask to undo it" {
   var current = Game(Puzzle(1))
   current.play(:put(grid.Square { column: 11, row: 7 }, :filter(:yellow)))
