@@ -2,11 +2,13 @@
 import ./floor { Kind, Piece, Placement }
 import ./game { Game }
 import ./grid { Heading, Square }
+import ./progress { Progress }
 import ./puzzle { Puzzle, RoomNumber }
 import ./room { Move }
 
 pub type App {
   pub readonly game: Game,
+  pub readonly progress: Progress,
   pub readonly cursor: Square,
   // One piece of each kind that this room has, turned as it would be put down.
   pub readonly slots: List<Piece>,
@@ -16,11 +18,17 @@ pub type App {
   pub is_reading_guide: Bool = false,
 }
 
-pub fn App.new(number: RoomNumber) -> App {
-  game = Game(Puzzle(number))
+pub fn App.new(number: RoomNumber, take progress: Progress = Progress()) -> App {
+  game = Game.restore(Puzzle(number), progress.entry(number).history)
+    else panic("only a game's own history is kept")
   var kinds = game.room.tray.sorted_by(tray_order)
   kinds.dedup()
-  App { cursor: game.room.sunbeam.square, slots: kinds.map(kind => kind.pieces()[0]), game }
+  App {
+    cursor: game.room.sunbeam.square,
+    slots: kinds.map(kind => kind.pieces()[0]),
+    game,
+    progress,
+  }
 }
 
 fn tray_order(kind: Kind) -> Int {
@@ -34,7 +42,7 @@ fn tray_order(kind: Kind) -> Int {
 // Goes this many rooms forward, or back if it's negative.
 pub fn App.change_room(edit self, offset: Int) {
   if @game.puzzle.number.checked_add(offset) is some(sum) and RoomNumber.of(sum) is some(number) {
-    self = App(number)
+    self = App(number, @progress)
   } else {
     @notice = "There's no room beyond this one."
   }
@@ -93,21 +101,30 @@ pub fn App.wait(edit self) {
 
 fn App.play(edit self, move: Move) {
   @notice.clear()
-  @game.play(move) catch refusal { @notice = refusal.message }
+  @game.play(move) catch refusal {
+    @notice = refusal.message
+    return
+  }
+
+  @keep_position()
 }
 
 pub fn App.undo(edit self) {
-  @notice = if @game.undo() { "" } else { "There's nothing to undo." }
+  @notice.clear()
+  if @game.undo() { @keep_position() } else { @notice = "There's nothing to undo." }
 }
 
 pub fn App.restart(edit self) {
   @notice.clear()
-  @game.restart()
+  if @game.restart() { @keep_position() }
 }
+
+fn App.keep_position(edit self) { @progress.keep(@game) }
 
 // Readies the cursor and the held piece too, so that one key takes the advice.
 pub fn App.show_hint(edit self) {
   hint = @game.hint() else return
+  @progress.keep(@game)
   advice: Text = match hint {
     :play(:put(square, piece)) => {
       @cursor = square

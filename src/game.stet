@@ -95,18 +95,21 @@ pub fn Game.undo(edit self) -> Bool {
   true
 }
 
-// This can be undone too, since it's only one slip of the finger.
-pub fn Game.restart(edit self) {
+// This can be undone too, since it's only one slip of the finger. Returns false if there's nothing
+// to clear.
+pub fn Game.restart(edit self) -> Bool {
   claim @room == @puzzle.start and @turns == 0 and not @is_helped
-  claim if old @turns == 0 and not old @is_helped {
-    identical(self, old self)
-  } else {
+  claim result == (old @turns > 0 or old @is_helped)
+  claim if result {
     @follows(old self) and @has_just_removed_mark() == old @is_helped
+  } else {
+    identical(self, old self)
   }
 
-  if @turns == 0 and not @is_helped { return }
+  if @turns == 0 and not @is_helped { return false }
   @advance(:clearing(@is_helped), @puzzle.start, 0)
   @is_helped = false
+  true
 }
 
 // All that has to be kept of a game. It holds no position, so only the rules can give one.

@@ -24,8 +24,7 @@ test "starting again puts everything back, and can be undone" {
   var current = Game(Puzzle(3))
   for move in copy current.puzzle.solution[..5] { current.play(move) }
   before = copy current.room
-  current.restart()
-  current.restart()
+  expect current.restart() and not current.restart()
   expect current.room == current.puzzle.start and current.turns == 0
   expect current.undo() and current.room == before and current.turns == 5
 }
@@ -45,8 +44,7 @@ test "clearing removes the mark, even at 0 turns, and undoing that brings it bac
   turns = each(0, 1)
   for _ in 0..turns { current.play(:wait) }
   _ = current.hint()
-  current.restart()
-  current.restart()
+  expect current.restart() and not current.restart()
   expect not current.is_helped
   expect current.undo() and current.is_helped and current.turns == turns
 }
@@ -54,7 +52,7 @@ test "clearing removes the mark, even at 0 turns, and undoing that brings it bac
 test "a hint after a clearing still counts when the clearing is undone" {
   var current = Game(Puzzle(2))
   current.play(:wait)
-  current.restart()
+  _ = current.restart()
   asks = each(false, true)
   if asks { _ = current.hint() }
   expect current.undo() and current.turns == 1 and current.is_helped == asks
@@ -109,7 +107,7 @@ test "undo and starting again agree with a plain list of positions" (seed: Int) 
         if positions.size > 1 { _ = positions.pop() }
       }
       2 => {
-        current.restart()
+        _ = current.restart()
         if turns > 0 { positions.push(positions[0]) }
       }
       else => {
@@ -158,7 +156,7 @@ test "a restored game is the same game, and its hints win" (seed: Int) {
   for _ in 0..rng.below(40) {
     match rng.below(10) {
       0 | 1 => _ = current.undo()
-      2 => current.restart()
+      2 => _ = current.restart()
       3 | 4 => if current.hint() is some(:play(move)) { current.play(move) }
       else => current.play(random_move(current.room, edit rng)) catch _ {}
     }

@@ -238,3 +238,15 @@ test "the screen says when the attempt is helped" {
   expect screen_after(each("h", "hd", "zhu", "hcu")).contains("Helped")
   expect not screen_after(each("", "z", "hc", "hzc")).contains("Helped")
 }
+
+test "a room is as it was left, even if it's helped, cleared or won, or the dog is awake" {
+  var app = App.new(2)
+  _ = render(edit app, each("3\rz", "zhu", "3\rzhc", "3\rzwwww1r\r", "h\rhzhxh\rh\r"))
+  left = copy app.game
+  _ = render(edit app, each("np", "pzhn"))
+  expect app.game == left
+}
+
+test "undo goes back through a clearing, after leaving the room" {
+  expect app_after("zzcnpu").game.turns == 2 and app_after("zzcnpunpuu").game.turns == 0
+}
