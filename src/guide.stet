@@ -48,7 +48,10 @@ pub fn lines() -> List<Line> {
     ),
     line(""),
     line("Putting a piece down, lifting one and waiting each take a turn. There's no"),
-    line("limit, and undo and hints are free. Putting a piece down again rotates it."),
+    line("limit, and undo is free. Putting a piece down again rotates it."),
+    line(""),
+    line("A win earns one star after a hint, two with none, and three if it's also within"),
+    line("par, the turns that the hints take. Clear the room to try again without help."),
     line(""),
     line("Press any key to play.", palette.title),
   ]

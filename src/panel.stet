@@ -7,6 +7,7 @@ import ./dog
 import ./grid { Square }
 import ./palette
 import ./room { Room }
+import ./score { Score, Stars }
 
 pub const width = 25
 
@@ -15,7 +16,22 @@ pub type Line = List<Run>
 pub fn line(text: Str, style: Style = palette.plain) -> Line { [Run { text, style }] }
 
 pub fn lines(app: App) -> List<Line> {
-  [dog_lines(app.game.room), tray_lines(app), ornament_lines(app.game.room)].join([line("")])
+  [score_lines(app), dog_lines(app.game.room), tray_lines(app), ornament_lines(app.game.room)].join(
+    [line("")]
+  )
+}
+
+fn score_lines(app: App) -> List<Line> {
+  kept = app.progress.entry(app.game.puzzle.number).score
+  [star_marks(kept.stars) + line("  Par {app.game.puzzle.par()}  {best_title(kept)}")]
+}
+
+fn star_marks(stars: Stars) -> Line {
+  line("★".repeat(stars), palette.title) + line("☆".repeat(score.max_stars - stars), palette.muted)
+}
+
+fn best_title(kept: Score) -> Text {
+  if kept.best is some(turns) { "Best {turns}" } else { "No best" }
 }
 
 // There are always four, so that what's below doesn't jump about.

@@ -44,3 +44,6 @@ pub fn Puzzle.new(number: RoomNumber) -> Puzzle {
     return Puzzle { number, start, goal: drawn.goal, solution }
   }
 }
+
+// How many turns the hints take from the start, where their plan is the solution.
+pub fn Puzzle.par(self) -> Size { @solution.size }

@@ -7,6 +7,7 @@ import ./grid { Heading }
 import ./guide
 import ./palette
 import ./panel { Line, line }
+import ./score
 
 const width = board.width + 2 + panel.width
 const height = board.height + 5
@@ -125,8 +126,9 @@ fn message(app: App) -> Line {
   if app.game.room.is_dog_awake() {
     line(" The light woke the dog! Press u to undo, or c to start again. ", palette.alarm)
   } else if app.game.room.is_won() {
+    stars = score.earned(app.game).stars.with_noun("star", "stars")
     line(
-      " Every ornament glows, and the dog sleeps on. Press n for the next room. ",
+      " Every ornament glows! This win earned {stars}. Press n for the next room. ",
       palette.triumph,
     )
   } else {

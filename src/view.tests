@@ -250,3 +250,44 @@ test "a room is as it was left, even if it's helped, cleared or won, or the dog 
 test "undo goes back through a clearing, after leaving the room" {
   expect app_after("zzcnpu").game.turns == 2 and app_after("zzcnpunpuu").game.turns == 0
 }
+
+// Three ways to win room 2. So that one can follow another, the first two begin by taking the
+// cursor to the corner at A8, and each ends by turning the held pieces back.
+pub const short_way = "ssssssaaddwww2r\r3\rs1r\raa2rr\rr1r"
+pub const usual_way = "ssssssaadd3\rzxww1r\raa2rrr\rr1r"
+const hinted_way = "h\rhzhxh\rh\rr1r"
+
+test "a room shows its par, and at first no stars or best" {
+  (keys, par) = each(("", 9), ("n", 5), ("nn", 10))
+  expect screen_after(keys).contains("☆☆☆  Par {par}  No best")
+}
+
+test "each win says what it earned, and the room keeps its most stars and its best" {
+  var app = App.new(2)
+  wins: List<(Text, Str, Str)> = [
+    (hinted_way, "1 star.", "★☆☆  Par 5  No best"),
+    ("cz" + usual_way, "2 stars.", "★★☆  Par 5  Best 6"),
+    ("c" + usual_way, "3 stars.", "★★★  Par 5  Best 5"),
+    ("c" + short_way, "3 stars.", "★★★  Par 5  Best 4"),
+    ("c" + hinted_way, "1 star.", "★★★  Par 5  Best 4"),
+    ("cz" + usual_way, "2 stars.", "★★★  Par 5  Best 4"),
+  ]
+  for (keys, earned, kept) in wins {
+    screen = render(edit app, keys)
+    expect screen.contains("This win earned {earned} Press n for the next room.")
+    expect screen.contains(kept)
+  }
+
+  expect render(edit app, "ucnp").contains("★★★  Par 5  Best 4")
+}
+
+test "asking for a hint in a room that's won doesn't count" {
+  screen = screen_after("n" + short_way + "h")
+  expect screen.contains("This win earned 3 stars.") and not screen.contains("Helped")
+}
+
+test "no undo or clearing turns a helped win into an unhelped one" {
+  keys = each("cu", "ccu", "chcuu", "u2rrr\r", "ucu2rrr\r", "cnpu")
+  screen = screen_after("n" + hinted_way + keys)
+  expect screen.contains("This win earned 1 star.") and screen.contains("★☆☆  Par 5  No best")
+}
