@@ -5,6 +5,7 @@ import ./grid { Heading, Square }
 import ./progress { Progress }
 import ./puzzle { Puzzle, RoomNumber }
 import ./room { Move }
+import ./room_list { RoomList }
 
 pub type App {
   pub readonly game: Game,
@@ -16,6 +17,8 @@ pub type App {
   // A hint, or why the last key did nothing, or else empty.
   pub readonly notice: Text = "",
   pub is_reading_guide: Bool = false,
+  // The list of rooms, while it's open.
+  pub list: RoomList? = none,
 }
 
 pub fn App.new(number: RoomNumber, take progress: Progress = Progress()) -> App {
@@ -42,11 +45,15 @@ fn tray_order(kind: Kind) -> Int {
 // Goes this many rooms forward, or back if it's negative.
 pub fn App.change_room(edit self, offset: Int) {
   if @game.puzzle.number.checked_add(offset) is some(sum) and RoomNumber.of(sum) is some(number) {
-    self = App(number, @progress)
+    @go_to(number)
   } else {
     @notice = "There's no room beyond this one."
   }
 }
+
+pub fn App.go_to(edit self, number: RoomNumber) { self = App(number, @progress) }
+
+pub fn App.open_list(edit self) { @list = RoomList(@progress, @game.puzzle.number) }
 
 pub fn App.held_piece(self) -> Piece { @slots[@chosen_slot] }
 

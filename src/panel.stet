@@ -26,11 +26,11 @@ fn score_lines(app: App) -> List<Line> {
   [star_marks(kept.stars) + line("  Par {app.game.puzzle.par()}  {best_title(kept)}")]
 }
 
-fn star_marks(stars: Stars) -> Line {
+pub fn star_marks(stars: Stars) -> Line {
   line("★".repeat(stars), palette.title) + line("☆".repeat(score.max_stars - stars), palette.muted)
 }
 
-fn best_title(kept: Score) -> Text {
+pub fn best_title(kept: Score) -> Text {
   if kept.best is some(turns) { "Best {turns}" } else { "No best" }
 }
 

@@ -5,6 +5,7 @@ import ./app { App }
 import ./board
 import ./grid { Heading }
 import ./guide
+import ./list_page
 import ./palette
 import ./panel { Line, line }
 import ./score
@@ -26,9 +27,18 @@ const key_help: List<List<(Str, Str)>> = [
     ("u", "undo"),
     ("c", "clear"),
     ("n p", "next, previous room"),
+    ("l", "list"),
     ("?", "rules"),
     ("q", "quit"),
   ],
+]
+
+const list_key_help: List<(Str, Str)> = [
+  ("↑ ↓", "choose"),
+  ("0-9", "type any room"),
+  ("Enter", "go there"),
+  ("Esc l", "back"),
+  ("q", "quit"),
 ]
 
 table cursor_keys(heading: Heading) -> (tui.Key, tui.Key) {
@@ -47,7 +57,14 @@ pub fn show(edit app: App) {
       return ui.text("Please enlarge the window to {width}×{height}, or press q.")
     }
 
-    if app.is_reading_guide { handle_guide_keys(edit app) } else { handle_game_keys(edit app) }
+    if app.is_reading_guide {
+      handle_guide_keys(edit app)
+    } else if app.list is not none {
+      handle_list_keys(edit app)
+    } else {
+      handle_game_keys(edit app)
+    }
+
     ui.canvas((edit frame) => draw_centered(edit frame, app))
   })
 }
@@ -58,6 +75,24 @@ fn handle_guide_keys(edit app: App) {
     :key(key, mods) = event else return false
     if mods.has_ctrl or (key == :char('q') and mods == :plain) { return false }
     app.is_reading_guide = false
+    true
+  })
+}
+
+fn handle_list_keys(edit app: App) {
+  ui.on_event(event => {
+    :key(key, :plain) = event else return false
+    edit list = app.list else return false
+    match key {
+      :up | :char('w') => list.move_choice(-1)
+      :down | :char('s') => list.move_choice(1)
+      :enter => if list.submit() is some(number) { app.go_to(number) }
+      :escape | :char('l') => app.list = none
+      :backspace => list.erase_char()
+      :char(char) => list.type_char(char)
+      else => return false
+    }
+
     true
   })
 }
@@ -82,6 +117,7 @@ fn handle_game_keys(edit app: App) {
   if ui.is_pressed(:char('c')) { app.restart() }
   if ui.is_pressed(:char('n')) { app.change_room(1) }
   if ui.is_pressed(:char('p')) { app.change_room(-1) }
+  if ui.is_pressed(:char('l')) { app.open_list() }
   if ui.is_pressed(:char('?')) { app.is_reading_guide = true }
 }
 
@@ -102,6 +138,9 @@ fn draw(app: App) -> Frame {
   frame.put(1, 0, "Sunbeams and a Sleeping Dog", palette.title)
   if app.is_reading_guide {
     for y, runs in guide.lines() { frame.put_row(1, 2 + y, runs) }
+  } else if app.list is some(list) {
+    for y, runs in list_page.lines(list, app.progress) { frame.put_row(1, 2 + y, runs) }
+    frame.put_row(1, height - 1, help_line(list_key_help))
   } else {
     draw_game(edit frame, app)
   }
