@@ -22,7 +22,7 @@ pub type App {
 }
 
 pub fn App.new(number: RoomNumber, take progress: Progress = Progress()) -> App {
-  game = Game.restore(Puzzle(number), progress.entry(number).history)
+  game = Game.restore(Puzzle(number), progress.entry(number).position.history)
     else panic("only a game's own history is kept")
   var kinds = game.room.tray.sorted_by(tray_order)
   kinds.dedup()
@@ -126,12 +126,12 @@ pub fn App.restart(edit self) {
   if @game.restart() { @keep_position() }
 }
 
-fn App.keep_position(edit self) { @progress.keep(@game) }
+fn App.keep_position(edit self) { @progress.keep(@game, Clock.now()) }
 
 // Readies the cursor and the held piece too, so that one key takes the advice.
 pub fn App.show_hint(edit self) {
   hint = @game.hint() else return
-  @progress.keep(@game)
+  @progress.keep_hint(@game)
   advice: Text = match hint {
     :play(:put(square, piece)) => {
       @cursor = square

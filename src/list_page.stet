@@ -38,7 +38,7 @@ fn room_line(number: RoomNumber, entry: Entry, digits: Size, is_chosen: Bool) ->
   line("{if is_chosen { ">" } else { " " }} Room {"{number}".pad_end(digits)}  ", style)
     + panel.star_marks(entry.score.stars)
     + line("  {panel.best_title(entry.score).pad_end(8)}", style)
-    + line(if entry.is_under_way { "  Under way" } else { "" }, style)
+    + line(if entry.position.is_under_way { "  Under way" } else { "" }, style)
 }
 
 fn prompt(list: RoomList) -> Line {

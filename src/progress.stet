@@ -1,32 +1,84 @@
-// What's remembered of each room.
+// What's remembered of each room, and how two games' memories are put together.
 import ./game { Game, History }
 import ./puzzle { RoomNumber }
 import ./score { Score }
 
-pub data Entry {
+// How a room was left.
+pub data Position {
+  // It's shared, since the screen copies every room's entry at every key.
   history: Frozen<History> = Frozen.of(History {}),
   // This follows from the history, but making every room to find out would take too long.
   is_under_way: Bool = false,
+  // The time of the last turn, undo or clearing.
+  changed_at: Moment = Moment.epoch(),
+}
+
+pub data Entry {
+  position: Position = Position {},
   has_had_turn: Bool = false,
   score: Score = Score {},
 }
 
-// The histories are shared, since the screen copies all of this at every key.
-pub type Progress { entries: Map<RoomNumber, Entry> }
+pub data Visit { number: RoomNumber, at: Moment }
+
+pub type Progress { entries: Map<RoomNumber, Entry>, pub readonly last_visit: Visit? = none }
 
 pub fn Progress.new() -> Progress { Progress { entries: Map() } }
 
 // A room that has never been played has a blank one.
 pub fn Progress.entry(self, number: RoomNumber) -> Entry { @entries.get(number) else Entry {} }
 
-pub fn Progress.keep(edit self, game: Game) {
+// A change has to count as later than what it replaces, even if the clock has been put back.
+fn time_after(previous: Moment, now: Moment) -> Moment { max(now, previous + 1us) }
+
+pub fn Progress.visit(edit self, number: RoomNumber, now: Moment) {
+  @last_visit = Visit { number, at: @last_visit.map(last => time_after(last.at, now)) else now }
+}
+
+// Keeps the game after a turn, an undo or a clearing.
+pub fn Progress.keep(edit self, game: Game, now: Moment) {
   number = game.puzzle.number
+  earlier = @entry(number)
   @entries[number] = Entry {
-    history: Frozen.of(game.history()),
-    is_under_way: game.turns > 0 and not game.room.is_won(),
-    has_had_turn: @entry(number).has_had_turn or game.turns > 0,
-    score: score.better(@entry(number).score, score.earned(game)),
+    position: Position {
+      history: Frozen.of(game.history()),
+      is_under_way: game.turns > 0 and not game.room.is_won(),
+      changed_at: time_after(earlier.position.changed_at, now),
+    },
+    has_had_turn: earlier.has_had_turn or game.turns > 0,
+    score: score.better(earlier.score, score.earned(game)),
   }
+}
+
+// A hint moves nothing, so it doesn't displace what another game has played there since.
+pub fn Progress.keep_hint(edit self, game: Game) {
+  history = game.history()
+  var entry = @entry(game.puzzle.number)
+  if entry.position.history.steps != history.steps { return }
+  entry.position.history = Frozen.of(history)
+  @entries[game.puzzle.number] = entry
+}
+
+pub fn Progress.merge(edit self, other: Progress) {
+  for number, entry in other.entries { @entries[number] = merged(@entry(number), entry) }
+  visit = other.last_visit else return
+  if @last_visit is some(own) and own.at > visit.at { return }
+  @last_visit = visit
+}
+
+fn merged(a: Entry, b: Entry) -> Entry {
+  Entry {
+    position: if a.position.is_newer_than(b.position) { a.position } else { b.position },
+    has_had_turn: a.has_had_turn or b.has_had_turn,
+    score: score.better(a.score, b.score),
+  }
+}
+
+fn Position.is_newer_than(self, other: Position) -> Bool {
+  if @changed_at != other.changed_at { return @changed_at > other.changed_at }
+
+  // They differ by a hint at most, and that can only add the mark and a plan.
+  (@history.is_helped, @history.plan.size) > (other.history.is_helped, other.history.plan.size)
 }
 
 pub fn Progress.played_rooms(self) -> List<RoomNumber> {

@@ -4,7 +4,7 @@ import ./puzzle { Puzzle }
 fn win(edit progress: Progress, number: RoomNumber) {
   var current = Game(Puzzle(number))
   for move in copy current.puzzle.solution { current.play(move) }
-  progress.keep(current)
+  progress.keep(current, Clock.now())
 }
 
 test "at first it has rooms 1 to 9 and the current one, which is chosen" {
@@ -16,11 +16,11 @@ test "at first it has rooms 1 to 9 and the current one, which is chosen" {
 test "a turn lists a room for good, even if it's undone, and a hint alone doesn't" {
   var progress = Progress(), played = Game(Puzzle(11)), hinted = Game(Puzzle(10))
   played.play(:wait)
-  progress.keep(played)
+  progress.keep(played, Clock.now())
   _ = played.undo()
-  progress.keep(played)
+  progress.keep(played, Clock.now())
   _ = hinted.hint()
-  progress.keep(hinted)
+  progress.keep_hint(hinted)
   expect RoomList(progress, 1).numbers[8..] == [9, 11]
 }
 
