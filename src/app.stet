@@ -24,7 +24,7 @@ pub type App {
 pub fn App.new(number: RoomNumber, take progress: Progress = Progress()) -> App {
   game = Game.restore(Puzzle(number), progress.entry(number).position.history)
     else panic("only a game's own history is kept")
-  var kinds = game.room.tray.sorted_by(tray_order)
+  var kinds = game.puzzle.start.tray.sorted_by(tray_order)
   kinds.dedup()
   App {
     cursor: game.room.sunbeam.square,

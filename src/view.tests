@@ -247,6 +247,10 @@ test "a room is as it was left, even if it's helped, cleared or won, or the dog 
   expect app.game == left
 }
 
+test "a piece that was left on the floor still has its slot" {
+  expect screen_after("2\rnp2").contains(">2 ▌r▐ red filter ×0")
+}
+
 test "undo goes back through a clearing, after leaving the room" {
   expect app_after("zzcnpu").game.turns == 2 and app_after("zzcnpunpuu").game.turns == 0
 }
