@@ -6,10 +6,14 @@ import ./progress { Progress }
 import ./puzzle { Puzzle, RoomNumber }
 import ./room { Move }
 import ./room_list { RoomList }
+import ./save { Damaged, Save }
 
 pub type App {
   pub readonly game: Game,
   pub readonly progress: Progress,
+  pub readonly save: Save,
+  // The save holds moves that a room doesn't allow, so the game has to stop.
+  pub readonly has_found_damage: Bool = false,
   pub readonly cursor: Square,
   // One piece of each kind that this room has, turned as it would be put down.
   pub readonly slots: List<Piece>,
@@ -21,9 +25,12 @@ pub type App {
   pub list: RoomList? = none,
 }
 
-pub fn App.new(number: RoomNumber, take progress: Progress = Progress()) -> App {
-  game = Game.restore(Puzzle(number), progress.entry(number).position.history)
-    else panic("only a game's own history is kept")
+pub fn App.new(
+  number: RoomNumber,
+  take progress: Progress = Progress(),
+  take save: Save = Save.nowhere(),
+) -> App {
+  game = Game.restore(Puzzle(number), progress.entry(number).position.history) else fail Damaged {}
   var kinds = game.puzzle.start.tray.sorted_by(tray_order)
   kinds.dedup()
   App {
@@ -31,6 +38,7 @@ pub fn App.new(number: RoomNumber, take progress: Progress = Progress()) -> App 
     slots: kinds.map(kind => kind.pieces()[0]),
     game,
     progress,
+    save,
   }
 }
 
@@ -51,9 +59,32 @@ pub fn App.change_room(edit self, offset: Int) {
   }
 }
 
-pub fn App.go_to(edit self, number: RoomNumber) { self = App(number, @progress) }
+pub fn App.go_to(edit self, number: RoomNumber) {
+  @sync()  // Another game may have played there.
+  self = App(number, copy @progress, copy @save) catch _ {
+    @has_found_damage = true
+    return
+  }
 
-pub fn App.open_list(edit self) { @list = RoomList(@progress, @game.puzzle.number) }
+  @save_visit()
+}
+
+// Saves everything, with this room as the one to come back to.
+pub fn App.save_visit(edit self) {
+  @progress.visit(@game.puzzle.number, Clock.now())
+  @sync()
+}
+
+fn App.sync(edit self) {
+  if not @has_found_damage {
+    @save.sync(edit @progress) catch _ {}
+  }
+}
+
+pub fn App.open_list(edit self) {
+  @sync()
+  @list = RoomList(@progress, @game.puzzle.number)
+}
 
 pub fn App.held_piece(self) -> Piece { @slots[@chosen_slot] }
 
@@ -126,12 +157,16 @@ pub fn App.restart(edit self) {
   if @game.restart() { @keep_position() }
 }
 
-fn App.keep_position(edit self) { @progress.keep(@game, Clock.now()) }
+fn App.keep_position(edit self) {
+  @progress.keep(@game, Clock.now())
+  @save_visit()
+}
 
 // Readies the cursor and the held piece too, so that one key takes the advice.
 pub fn App.show_hint(edit self) {
   hint = @game.hint() else return
   @progress.keep_hint(@game)
+  @save_visit()
   advice: Text = match hint {
     :play(:put(square, piece)) => {
       @cursor = square

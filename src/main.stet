@@ -8,6 +8,7 @@ import terminal
 import extra/term_ui as ui
 import ./app { App }
 import ./puzzle { RoomNumber }
+import ./save { Damaged, Save }
 import ./view
 
 // Light the ornaments with mirrors, filters and prisms, without waking the dog.
@@ -26,6 +27,7 @@ const screen_options = ui.Options { uses_mouse: false, uses_alt: false }
 // Takes over the terminal, runs the view until it ends, and then puts the terminal back.
 fn run_on_screen(edit app: App) -> ui.Ending {
   (ending, received) = terminal.full_screen(time_to_stop, screen => with ScreenIo = screen.io() {
+    app.save_visit()
     ui.run(edit app, screen_options, (edit draft, edit provider) => with ui.View = edit provider {
       view.show(edit draft)
     })
@@ -36,14 +38,35 @@ fn run_on_screen(edit app: App) -> ui.Ending {
   ending
 }
 
+// Without a room that's asked for, it opens the one that the player was last in.
+fn open_app(file: Save, asked: RoomNumber?) -> App {
+  progress = file.load()
+  known = asked else progress.last_visit?.number
+  var app = App(known else 1, progress, file)
+  app.is_reading_guide = known is none
+  app
+}
+
+fn report_damage(file: Save) -> u8 {
+  io.report(1, "sunbeams: {file.name()} is damaged. To start afresh, move it away.")
+}
+
 fn main() -> u8 {
   options = cli.read<Options>("sunbeams") catch e { return cli.report(e) }
-  var app = App.new(options.room else 1)
-  app.is_reading_guide = options.room is none
+  file = Save.locate()
+  var app = open_app(file, options.room) catch e {
+    return match e {
+      Damaged(_) => report_damage(file)
+      io.Error(reason) => io.report(1, "sunbeams: can't read the save: {reason}")
+    }
+  }
+
   ending = run_on_screen(edit app) catch e {
     return io.report(1, "sunbeams: can't use the terminal: {e}")
   }
 
+  app.save_visit()
+  if app.has_found_damage { return report_damage(file) }
   match ending {
     :quit => {
       Console.print("To come back to that room, add --room {app.game.puzzle.number}")

@@ -1,4 +1,5 @@
 // What's remembered of each room, and how two games' memories are put together.
+import bytes { Bytes }
 import ./game { Game, History }
 import ./puzzle { RoomNumber }
 import ./score { Score }
@@ -22,6 +23,8 @@ pub data Entry {
 pub data Visit { number: RoomNumber, at: Moment }
 
 pub type Progress { entries: Map<RoomNumber, Entry>, pub readonly last_visit: Visit? = none }
+
+pub Progress is Bytes { is_saved = true }
 
 pub fn Progress.new() -> Progress { Progress { entries: Map() } }
 
@@ -62,13 +65,13 @@ pub fn Progress.keep_hint(edit self, game: Game) {
 pub fn Progress.merge(edit self, other: Progress) {
   for number, entry in other.entries { @entries[number] = merged(@entry(number), entry) }
   visit = other.last_visit else return
-  if @last_visit is some(own) and own.at > visit.at { return }
+  if @last_visit is some(own) and own.at >= visit.at { return }
   @last_visit = visit
 }
 
 fn merged(a: Entry, b: Entry) -> Entry {
   Entry {
-    position: if a.position.is_newer_than(b.position) { a.position } else { b.position },
+    position: if b.position.is_newer_than(a.position) { b.position } else { a.position },
     has_had_turn: a.has_had_turn or b.has_had_turn,
     score: score.better(a.score, b.score),
   }

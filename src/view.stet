@@ -50,7 +50,7 @@ table cursor_keys(heading: Heading) -> (tui.Key, tui.Key) {
 
 // This runs again after every key, so it changes the state only inside a handler.
 pub fn show(edit app: App) {
-  if ui.is_pressed(:char('q')) { ui.quit() }
+  if ui.is_pressed(:char('q')) or app.has_found_damage { ui.quit() }
   ui.with_size((columns, rows) => {
     // No turn is played while the dog's next move can't be seen.
     if columns < width or rows < height {

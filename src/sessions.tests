@@ -1,0 +1,140 @@
+// These tests run whole games, as processes that share one simulated disk.
+import extra/tui
+import server/scenarios {
+  HostProcess, becomes_true, read_file_bytes, run_command, start_command, wait, write_file,
+}
+import ./main
+import ./view
+
+const save_file = "/state/sunbeams/save"
+
+fn on_machine(scene: fn()) {
+  scenarios.run(main.main, autostart: false, settings: ["XDG_STATE_HOME=/state"], scene)
+}
+
+// Types the keys, and returns the screen once they've had time to act.
+fn press(game: HostProcess, keys: Str = "") -> Text {
+  game.type_text(keys)
+  wait(500ms)
+  var pane = tui.Pane.new(80, 24, 0)
+  _ = pane.push(game.terminal_output().bytes)
+  pane.frame(0).text()
+}
+
+fn launch(arguments: Str = "") -> HostProcess {
+  game = start_command(arguments, has_terminal: true)
+  expect becomes_true(5s, () => game.terminal_output().contains("Sunbeams"))
+  game
+}
+
+fn quit(game: HostProcess) -> Int? {
+  game.type_text("q")
+  game.wait_for_exit(5s)
+}
+
+// Starts a game, types the keys and quits. Returns the screen before it quit.
+fn play(keys: Str, arguments: Str = "") -> Text {
+  game = launch(arguments)
+  screen = press(game, keys)
+  expect quit(game) == 0
+  screen
+}
+
+fn shows_dog_on_its_way(screen: Str) -> Bool {
+  ["2 turns  Room 2", "facing south", "Next: east to B4"].all(words => screen.contains(words))
+}
+
+test "a room and its undo are kept after quitting, and the game opens there" with scenarios {
+  on_machine(() => {
+    expect shows_dog_on_its_way(play("3\rznp", "--room 2"))
+    expect shows_dog_on_its_way(play(""))
+    expect play("c").contains("0 turns")
+    expect shows_dog_on_its_way(play("u"))
+    screen = play("uuaawwwww")
+    expect screen.contains("0 turns") and screen.contains("A3: the dog")
+  })
+}
+
+test "the rules come first only if nothing is saved" with scenarios {
+  on_machine(() => {
+    expect play("").contains("Press any key")
+    expect play("nn").contains("Room 3") and play("").contains("Room 3")
+  })
+}
+
+test "the mark of help is kept after quitting" with scenarios {
+  on_machine(() => {
+    expect play("zhu", "--room 2").contains("Helped  0 turns")
+    expect play(view.short_way).contains("★☆☆  Par 5  No best")
+    expect not play("c").contains("Helped")
+    screen = play("u")
+    expect screen.contains("Helped") and screen.contains("earned 1 star") and screen.contains("★☆☆")
+    expect play("chc" + view.short_way).contains("★★★  Par 5  Best 4")
+  })
+}
+
+test "a woken dog is kept, and h doesn't count there" with scenarios {
+  on_machine(() => {
+    _ = play("www2\raa1r\rh", "--room 2")
+    screen = play("")
+    expect screen.contains("Awake!")
+      and screen.contains("2 turns")
+      and not screen.contains("Helped")
+    expect play("uu" + view.usual_way).contains("★★★  Par 5  Best 5")
+  })
+}
+
+test "two games that are killed have kept each other's rooms and scores" with scenarios {
+  on_machine(() => {
+    (first, second) = (launch("--room 2"), launch("--room 2"))
+    _ = press(first, view.short_way + "nz")
+    _ = press(second, "zpzz")
+    for game in [first, second] {
+      _ = press(game, "d")
+      game.signal(:kill)
+    }
+
+    expect play("").contains("2 turns  Room 1") and play("nn").contains("1 turn  Room 3")
+    screen = play("p")
+    expect screen.contains("1 turn  Room 2") and screen.contains("★★★  Par 5  Best 4")
+  })
+}
+
+test "a game that only looks on overwrites nothing, and picks up the other's play" with scenarios {
+  on_machine(() => {
+    (player, onlooker) = (launch("--room 2"), launch("--room 2"))
+    _ = press(player, view.short_way)
+    expect press(onlooker, "cuxhl").contains("Total: 3 stars")
+    _ = press(player, "pz")
+    expect press(onlooker, "w\r").contains("1 turn  Room 1")
+    expect quit(onlooker) == 0 and play("n").contains("4 turns  Room 2")
+  })
+}
+
+test "without XDG_STATE_HOME, it saves under the home folder" with scenarios {
+  settings: List<Str> = ["HOME=/home/me", each("LANG=C", "XDG_STATE_HOME=")]
+  scenarios.run(main.main, autostart: false, settings: settings, () => {
+    _ = play("z", "--room 2")
+    expect read_file_bytes("/home/me/.local/state/sunbeams/save") is not none
+  })
+}
+
+test "a damaged save is named and left alone" with scenarios {
+  on_machine(() => {
+    _ = play("z", "--room 2")
+    whole = read_file_bytes(save_file) else panic("nothing was saved")
+    half = whole[..whole.size / 2]
+    write_file(save_file, half)
+    result = run_command(each("", "--room 3"))
+    expect result.exit_code == 1 and result.stderr.contains(save_file)
+    expect read_file_bytes(save_file) == copy half
+  })
+}
+
+test "so is one that can't be read" with scenarios {
+  on_machine(() => {
+    write_file("{save_file}/folder", "")
+    result = run_command("")
+    expect result.exit_code == 1 and result.stderr.contains(save_file)
+  })
+}
