@@ -75,10 +75,8 @@ pub fn App.save_visit(edit self) {
   @sync()
 }
 
-fn App.sync(edit self) {
-  if not @has_found_damage {
-    @save.sync(edit @progress) catch _ {}
-  }
+pub fn App.sync(edit self) {
+  if not @has_found_damage { @save.sync(edit @progress) }
 }
 
 pub fn App.open_list(edit self) {

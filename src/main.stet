@@ -66,7 +66,8 @@ fn main() -> u8 {
   }
 
   app.save_visit()
-  if app.has_found_damage { return report_damage(file) }
+  if app.has_found_damage or app.save.failure is some(:damaged) { return report_damage(file) }
+  if app.save.failure is some(:disk(reason)) { io.print_error("sunbeams: can't save: {reason}") }
   match ending {
     :quit => {
       Console.print("To come back to that room, add --room {app.game.puzzle.number}")

@@ -1,3 +1,4 @@
+import ./pictures
 import ./puzzle { Puzzle }
 
 fn after_waits(count: Size) -> Game {
@@ -54,4 +55,10 @@ test "a hint doesn't displace the turns that another game has taken since" {
   _ = current.hint()
   behind.keep_hint(current)
   expect both(behind, ahead) == ahead
+}
+
+// No game could have left room 3 like this, since there's nothing there to lift.
+pub fn with_impossible_room() -> Progress {
+  history = Frozen.of(History { steps: [:turn(:lift(pictures.square("A1")))] })
+  Progress { entries: Map.of_pairs([(3, Entry { position: Position { history } })]) }
 }

@@ -7,7 +7,13 @@ import ./progress { Progress }
 
 pub data Damaged {}
 
-pub type Save { folder: Path? }
+pub type Failure = damaged | disk(io.Error)
+
+pub type Save {
+  folder: Path?,
+  // Why the latest sync failed, if it did.
+  pub readonly failure: Failure? = none,
+}
 
 pub fn Save.nowhere() -> Save { Save { folder: none } }
 
@@ -46,11 +52,26 @@ pub fn Save.load(self) -> Progress {
   decode(contents)
 }
 
+pub fn Save.is_working(self) -> Bool { @folder is not none and @failure is none }
+
 // Merges this game's progress and the file's, each into the other.
-pub fn Save.sync(self, edit progress: Progress) {
+pub fn Save.sync(edit self, edit progress: Progress) {
   folder = @folder else return
+
+  // A game that was suspended halfway through its own save mustn't hold up every key of this one.
+  wait = if @failure is none { 2s } else { 20ms }
+  @failure = none
+  merge_with_file(folder, edit progress, wait) catch e {
+    @failure = match e {
+      Damaged(_) => :damaged
+      io.Error(reason) => :disk(reason)
+    }
+  }
+}
+
+fn merge_with_file(folder: Path, edit progress: Progress, wait: Duration) {
   io.make_folders(folder)
-  io.update(file_in(folder), contents => {
+  io.update(file_in(folder), wait: wait, contents => {
     if contents is some(saved) { progress.merge(decode(saved)) }
     encode(progress)
   })

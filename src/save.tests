@@ -26,3 +26,5 @@ test "a save reads back, but not if it's cut short, added to or changed in any b
     }
   }
 }
+
+pub fn forged() -> List<u8> { encode(progress.with_impossible_room()) }

@@ -1,12 +1,15 @@
 // These tests run whole games, as processes that share one simulated disk.
 import extra/tui
 import server/scenarios {
-  HostProcess, becomes_true, read_file_bytes, run_command, start_command, wait, write_file,
+  HostProcess, becomes_true, read_file_bytes, run_command, set_disk_fault, start_command, wait,
+  write_file,
 }
 import ./main
+import ./save
 import ./view
 
 const save_file = "/state/sunbeams/save"
+const warning = "Nothing is being saved!"
 
 fn on_machine(scene: fn()) {
   scenarios.run(main.main, autostart: false, settings: ["XDG_STATE_HOME=/state"], scene)
@@ -136,5 +139,101 @@ test "so is one that can't be read" with scenarios {
     write_file("{save_file}/folder", "")
     result = run_command("")
     expect result.exit_code == 1 and result.stderr.contains(save_file)
+  })
+}
+
+test "so is one with a move that isn't allowed, once its room is entered" with scenarios {
+  on_machine(() => {
+    write_file(save_file, save.forged())
+    result = run_command("--room 3")
+    expect result.exit_code == 1 and result.stderr.contains(save_file)
+    expect read_file_bytes(save_file) == save.forged()
+
+    game = launch("--room 2")
+    before = read_file_bytes(save_file)
+    game.type_text("nz")
+    expect game.wait_for_exit(5s) == 1 and game.terminal_output().contains(save_file)
+    expect read_file_bytes(save_file) == before
+  })
+}
+
+test "damage during play is left alone too, and named on quitting" with scenarios {
+  on_machine(() => {
+    game = launch("--room 2")
+    write_file(save_file, "")
+    screen = press(game, "znp")
+    expect screen.contains("1 turn") and screen.contains(warning)
+    expect quit(game) == 1 and game.terminal_output().contains(save_file)
+    expect read_file_bytes(save_file) is some([])
+  })
+}
+
+test "with nowhere to save, it warns and remembers the rooms until it's quit" with scenarios {
+  scenarios.run(main.main, autostart: false, files: [("/file", "")], () => {
+    screen = play("3\rnp", each("--room 2", "XDG_STATE_HOME=/file --room 2"))
+    expect screen.contains("1 turn") and screen.contains(warning)
+    expect screen.contains("Next: south to A4")
+  })
+}
+
+test "it warns until a save succeeds, and that save has all that was missed" with scenarios {
+  on_machine(() => {
+    game = launch("--room 2")
+    expect not press(game, "z").contains(warning)
+    set_disk_fault(each(:full, :error))
+    expect press(game, "znz").contains(warning) and press(game, "d").contains(warning)
+    set_disk_fault(:ok)
+    if each(false, true) {
+      expect quit(game) == 0
+    } else {
+      wait(1s)
+      expect not press(game).contains(warning)
+      game.signal(:kill)
+    }
+
+    expect play("").contains("1 turn  Room 3") and play("p").contains("2 turns  Room 2")
+  })
+}
+
+test "a save that comes late doesn't replace a later position" with scenarios {
+  on_machine(() => {
+    (first, second) = (launch("--room 2"), launch("--room 2"))
+    set_disk_fault(:full)
+    expect press(first, view.short_way).contains(warning)
+    set_disk_fault(:ok)
+    _ = press(second, "z")
+    expect quit(second) == 0 and quit(first) == 0
+    screen = play("")
+    expect screen.contains("1 turn  Room 2") and screen.contains("★★★  Par 5  Best 4")
+  })
+}
+
+test "games that save at the same time lose nothing" with scenarios {
+  set_time_limit(120s)
+  on_machine(() => {
+    (first, second) = (launch("--room 1"), launch("--room 2"))
+    simulate(only: [], () => {
+      first.type_text("zzzq")
+      second.type_text("zzq")
+      expect first.wait_for_exit(1h) == 0 and second.wait_for_exit(1h) == 0
+    })
+
+    expect play("", "--room 1").contains("3 turns") and play("n").contains("2 turns")
+  })
+}
+
+test "whatever fails during a turn, the save opens, and has lost that turn at most" with scenarios {
+  set_time_limit(120s)
+  on_machine(() => {
+    game = launch("--room 2")
+    _ = press(game, "z")
+    simulate(() => {
+      game.type_text("z")
+      wait(500ms)
+    })
+
+    game.signal(:kill)
+    screen = play("")
+    expect screen.contains("1 turn  Room 2") or screen.contains("2 turns  Room 2")
   })
 }

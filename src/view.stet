@@ -51,6 +51,7 @@ table cursor_keys(heading: Heading) -> (tui.Key, tui.Key) {
 // This runs again after every key, so it changes the state only inside a handler.
 pub fn show(edit app: App) {
   if ui.is_pressed(:char('q')) or app.has_found_damage { ui.quit() }
+  if app.save.failure is not none and ui.every("save again", 1s) { app.sync() }
   ui.with_size((columns, rows) => {
     // No turn is played while the dog's next move can't be seen.
     if columns < width or rows < height {
@@ -143,6 +144,12 @@ fn draw(app: App) -> Frame {
     frame.put_row(1, height - 1, help_line(list_key_help))
   } else {
     draw_game(edit frame, app)
+  }
+
+  if not app.save.is_working() {
+    // Beside the board, it takes the blank line below the score.
+    y = if app.is_reading_guide or app.list is not none { 0 } else { 2 }
+    frame.put(board.width + 2, y, " Nothing is being saved! ", palette.alarm)
   }
 
   frame

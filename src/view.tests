@@ -368,3 +368,9 @@ test "a long list scrolls to keep the chosen room in sight" {
   screen = render(edit app, "7".repeat(100) + "8")
   expect screen.contains("↓ 4 more") and screen.contains("778") and screen.contains("q quit")
 }
+
+test "the warning that nothing is saved is on every page, and hides nothing" {
+  var app = app_after(each("h", "?", "l"))
+  expect render(edit app, "").contains("   Nothing is being saved!")
+  expect tui.row_width(panel.lines(app)[1]) == 0
+}
