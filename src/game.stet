@@ -12,6 +12,13 @@ pub type Step = turn(Move) | clearing(was_helped: Bool)
 // A position, and the step that led on from it.
 type Snapshot { room: Room, turns: Size, step: Step }
 
+spec fn Snapshot.leads_to(self, room: Room, turns: Int, start: Room) -> Bool {
+  match @step {
+    :turn(move) => @room.after(move) returns next and next == room and turns == @turns + 1
+    :clearing(_) => room == start and turns == 0
+  }
+}
+
 pub type Game {
   pub readonly puzzle: Frozen<Puzzle>,
   pub readonly room: Room,
@@ -31,6 +38,11 @@ pub type Game {
     if earlier.turns == 0 { earlier.room == @puzzle.start }
   }
   claim @plan.is_empty() or @room.is_way_to_win(@plan)
+  // Each position came from the one before by a legal move or a clearing, in a restored game too.
+  claim every at in 1..@past.size {
+    @past[at - 1].leads_to(@past[at].room, @past[at].turns, @puzzle.start)
+  }
+  claim if @past.last() is some(last) { last.leads_to(@room, @turns, @puzzle.start) }
 
 // One undo would go back to `earlier`, with all that could be undone from there.
 spec fn Game.follows(self, earlier: Game) -> Bool {
@@ -69,7 +81,7 @@ pub fn Game.play(edit self, move: Move) {
 }
 
 fn Game.advance(edit self, step: Step, take next: Room, turns: Size) {
-  proved require if turns == 0 { next == @puzzle.start }
+  proved require Snapshot { room: @room, turns: @turns, step }.leads_to(next, turns, @puzzle.start)
 
   @past.push(Frozen.of(Snapshot { room: replace(edit @room, next), turns: @turns, step }))
   @turns = turns
@@ -115,14 +127,48 @@ pub fn Game.restart(edit self) -> Bool {
 // All that has to be kept of a game. It holds no position, so only the rules can give one.
 pub data History { steps: List<Step> = [], is_helped: Bool = false, plan: List<Move> = [] }
 
+spec fn Game.is_told_by(self, puzzle: Puzzle, history: History) -> Bool {
+  @puzzle.value == puzzle
+    and @is_helped == history.is_helped
+    and @plan == history.plan
+    and @past.size == history.steps.size
+    and every at in 0..@past.size { @past[at].step == history.steps[at] }
+}
+
+// This game's positions so far are the first of `later`'s.
+spec fn Game.is_on_way_to(self, later: Game) -> Bool {
+  @past.size <= later.past.size
+    and (every at in 0..@past.size { @past[at] == later.past[at] })
+    and if later.past.get(@past.size) is some(next) {
+      @room == next.room and @turns == next.turns
+    } else {
+      @room == later.room and @turns == later.turns
+    }
+}
+
 pub fn Game.history(self) -> History {
+  claim @is_told_by(@puzzle, result)
+
   History { steps: @past.map(earlier => earlier.step), is_helped: @is_helped, plan: @plan }
 }
 
 // Plays the history out again. Returns none if the rules don't allow it.
-pub fn Game.restore(take puzzle: Puzzle, history: History) -> Game? {
+pub fn Game.restore(puzzle: Puzzle, history: History) -> Game? {
+  claim if result is some(game) { game.is_told_by(puzzle, history) }
+
+  // Any game comes back from its history just as it was, with its undo, its mark and its plan.
+  claim every left: Game {
+    if left.is_told_by(puzzle, history) { result == left }
+  }
+
   var game = Game(puzzle)
-  for step in history.steps {
+  for at, step in history.steps {
+    invariant game.puzzle.value == puzzle and game.past.size == at
+    invariant every done in 0..at { game.past[done].step == history.steps[done] }
+    invariant every left: Game {
+      if left.is_told_by(puzzle, history) { game.is_on_way_to(left) }
+    }
+
     match step {
       :turn(move) => game.play(move) catch _ { return none }
       :clearing(_) => game.advance(step, game.puzzle.start, 0)

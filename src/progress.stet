@@ -4,6 +4,9 @@ import ./game { Game, History }
 import ./puzzle { RoomNumber }
 import ./score { Score }
 
+// A room that has never been played has the earliest of these.
+pub type ChangeTime = Moment where it >= Moment.epoch()
+
 // How a room was left.
 pub data Position {
   // It's shared, since the screen copies every room's entry at every key.
@@ -11,7 +14,7 @@ pub data Position {
   // This follows from the history, but making every room to find out would take too long.
   is_under_way: Bool = false,
   // The time of the last turn, undo or clearing.
-  changed_at: Moment = Moment.epoch(),
+  changed_at: ChangeTime = Moment.epoch(),
 }
 
 pub data Entry {
@@ -23,6 +26,11 @@ pub data Entry {
 pub data Visit { number: RoomNumber, at: Moment }
 
 pub type Progress { entries: Map<RoomNumber, Entry>, pub readonly last_visit: Visit? = none }
+  claim every method {
+    every number: RoomNumber {
+      @entry(number).score.is_no_worse_than((old self).entry(number).score)
+    }
+  }
 
 pub Progress is Bytes { is_saved = true }
 
@@ -40,6 +48,13 @@ pub fn Progress.visit(edit self, number: RoomNumber, now: Moment) {
 
 // Keeps the game after a turn, an undo or a clearing.
 pub fn Progress.keep(edit self, game: Game, now: Moment) {
+  spec was = (old self).entry(game.puzzle.number)
+  claim @entry(game.puzzle.number).position.history.value == game.history()
+  claim @entry(game.puzzle.number).score.is_best_of(was.score, score.earned(game))
+  claim every other: RoomNumber {
+    if other != game.puzzle.number { @entry(other) == (old self).entry(other) }
+  }
+
   number = game.puzzle.number
   earlier = @entry(number)
   @entries[number] = Entry {
@@ -55,6 +70,11 @@ pub fn Progress.keep(edit self, game: Game, now: Moment) {
 
 // A hint moves nothing, so it doesn't displace what another game has played there since.
 pub fn Progress.keep_hint(edit self, game: Game) {
+  claim @entry(game.puzzle.number).score == (old self).entry(game.puzzle.number).score
+  claim every other: RoomNumber {
+    if other != game.puzzle.number { @entry(other) == (old self).entry(other) }
+  }
+
   history = game.history()
   var entry = @entry(game.puzzle.number)
   if entry.position.history.steps != history.steps { return }
@@ -62,7 +82,18 @@ pub fn Progress.keep_hint(edit self, game: Game) {
   @entries[game.puzzle.number] = entry
 }
 
+spec fn Entry.keeps_both(self, a: Entry, b: Entry) -> Bool {
+  @score.is_best_of(a.score, b.score)
+    and @has_had_turn == (a.has_had_turn or b.has_had_turn)
+    and (@position == a.position or @position == b.position)
+    and @position.changed_at == max(a.position.changed_at, b.position.changed_at)
+}
+
 pub fn Progress.merge(edit self, other: Progress) {
+  claim every number: RoomNumber {
+    @entry(number).keeps_both((old self).entry(number), other.entry(number))
+  }
+
   for number, entry in other.entries { @entries[number] = merged(@entry(number), entry) }
   visit = other.last_visit else return
   if @last_visit is some(own) and own.at >= visit.at { return }

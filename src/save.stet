@@ -43,6 +43,10 @@ fn decode(contents: [u8]) -> Progress {
   bytes.try_decode<Progress>(body) else fail Damaged {}
 }
 
+pub proof fn reads_back(progress: Progress) {
+  claim decode(encode(progress)) returns loaded and loaded == progress
+}
+
 pub fn Save.load(self) -> Progress {
   folder = @folder else return Progress()
   contents = io.read(file_in(folder)) catch io.Error { reason: :missing | :not_folder, .. } {

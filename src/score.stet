@@ -10,12 +10,33 @@ pub data Score { stars: Stars = 0, best: Size? = none }
 
 // What the game earns as it stands.
 pub fn earned(game: Game) -> Score {
+  spec is_unhelped_win = game.room.is_won() and not game.is_helped
+  claim (result.stars >= 1) == game.room.is_won()
+  claim (result.stars >= 2) == is_unhelped_win
+  claim (result.stars == 3) == (is_unhelped_win and game.turns <= game.puzzle.solution.size)
+  claim if is_unhelped_win { result.best == game.turns } else { result.best is none }
+
   if not game.room.is_won() { return Score {} }
   if game.is_helped { return Score { stars: 1 } }
   Score { stars: if game.turns <= game.puzzle.par() { 3 } else { 2 }, best: game.turns }
 }
 
+// The stars haven't fallen, and the best hasn't risen or gone.
+pub spec fn Score.is_no_worse_than(self, other: Score) -> Bool {
+  @stars >= other.stars and if other.best is some(theirs) { @best is some(own) and own <= theirs }
+}
+
+// It has lost nothing of either, and has nothing that neither had.
+pub spec fn Score.is_best_of(self, a: Score, b: Score) -> Bool {
+  @is_no_worse_than(a)
+    and @is_no_worse_than(b)
+    and (@stars == a.stars or @stars == b.stars)
+    and (@best == a.best or @best == b.best)
+}
+
 pub fn better(a: Score, b: Score) -> Score {
+  claim result.is_best_of(a, b)
+
   best = match (a.best, b.best) {
     (some(one), some(other)) => some(min(one, other))
     else => a.best else b.best
