@@ -1,0 +1,48 @@
+// Types into the built program, PROGRAM, on a terminal of its own, and checks what it draws.
+import exec
+import net
+import tasks
+import extra/tui
+
+// Plays the program's output on `screen`, which is a terminal emulator, until that shows `text`.
+fn wait_for(terminal: net.Conn, edit screen: tui.Pane, text: Str) {
+  while not screen.frame(0).text().contains(text) {
+    output = tasks.limit_waits(10s, () => terminal.next()) catch _ { none }
+    _ = screen.push(output else panic("it didn't show {text}, but {screen.frame(0).text()}"))
+  }
+}
+
+// The games share a save, in the empty folder that the script starts in.
+fn options() -> exec.Start {
+  exec.Start {
+    input: :terminal,
+    output: :terminal,
+    rows: 24,
+    columns: 80,
+    input_permit: exec.any_input(),
+    settings: [exec.EnvVar { name: "XDG_STATE_HOME", value: "state" }],
+  }
+}
+
+// Each step is some keys, and a text that the screen then has to show.
+pub fn play(command: exec.Command, steps: [(Str, Str)], is_killed: Bool = false) {
+  :started(child) = exec.start(command, options()) else panic("it didn't start")
+  terminal = Exec.stream(child, :input) else panic("it has no terminal")
+  var screen = tui.Pane.new(80, 24, 0)
+  wait_for(terminal, edit screen, "Sunbeams")
+  for (keys, text) in steps {
+    terminal.add(keys.bytes)
+    wait_for(terminal, edit screen, text)
+  }
+
+  if is_killed {
+    _ = exec.stop(child, :kill, 10s)
+    return
+  }
+
+  terminal.add("q".bytes)
+
+  // Read to the end, since it can't end while the terminal's buffer is full.
+  while tasks.limit_waits(10s, () => terminal.next()) is not none {}
+  if not exec.wait_for_end(child) is :exited(0) { panic("it didn't end cleanly") }
+}
