@@ -53,7 +53,8 @@
 - A game picks up what another has saved when it enters a room or opens the list. The position on
   its screen never changes by itself.
 - The room that I was last in is where any game last started, went, played or quit.
-- A save that failed is tried again at each change, every second, and on quitting.
+- A save that failed is tried again at each change, every second, and on quitting. Quitting waits
+  for any other game that's in the middle of a save.
 - Damage to the save is found at the start. But if it's intact and holds moves that a room doesn't
   allow, that's found on entering the room, and the game then names it and exits with 1.
 - In the list, `w` and `s` choose too, and `q` quits. Choosing, or a refusal, drops what was typed.

@@ -70,13 +70,13 @@ pub fn App.go_to(edit self, number: RoomNumber) {
 }
 
 // Saves everything, with this room as the one to come back to.
-pub fn App.save_visit(edit self) {
+pub fn App.save_visit(edit self, is_last: Bool = false) {
   @progress.visit(@game.puzzle.number, Clock.now())
-  @sync()
+  @sync(is_last)
 }
 
-pub fn App.sync(edit self) {
-  if not @has_found_damage { @save.sync(edit @progress) }
+pub fn App.sync(edit self, is_last: Bool = false) {
+  if not @has_found_damage { @save.sync(edit @progress, is_last) }
 }
 
 pub fn App.open_list(edit self) {

@@ -65,7 +65,7 @@ fn main() -> u8 {
     return io.report(1, "sunbeams: can't use the terminal: {e}")
   }
 
-  app.save_visit()
+  app.save_visit(is_last: true)
   if app.has_found_damage or app.save.failure is some(:damaged) { return report_damage(file) }
   if app.save.failure is some(:disk(reason)) { io.print_error("sunbeams: can't save: {reason}") }
   match ending {

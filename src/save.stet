@@ -59,11 +59,12 @@ pub fn Save.load(self) -> Progress {
 pub fn Save.is_working(self) -> Bool { @folder is not none and @failure is none }
 
 // Merges this game's progress and the file's, each into the other.
-pub fn Save.sync(edit self, edit progress: Progress) {
+pub fn Save.sync(edit self, edit progress: Progress, is_last: Bool = false) {
   folder = @folder else return
 
   // A game that was suspended halfway through its own save mustn't hold up every key of this one.
-  wait = if @failure is none { 2s } else { 20ms }
+  // But the last sync gets no second try, so it waits its turn.
+  wait = if is_last { forever } else if @failure is none { 2s } else { 20ms }
   @failure = none
   merge_with_file(folder, edit progress, wait) catch e {
     @failure = match e {

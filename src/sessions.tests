@@ -208,6 +208,20 @@ test "a save that comes late doesn't replace a later position" with scenarios {
   })
 }
 
+test "quitting waits for another game's slow save" with scenarios {
+  on_machine(() => {
+    (first, second) = (launch("--room 1"), launch("--room 2"))
+    set_disk_fault(:slow(10s))
+    _ = press(first, "z")
+    wait(10s * each(0..4))  // The first game is held up at each of its syncs in turn.
+    set_disk_fault(:ok)
+    second.type_text("zzq")
+    expect second.wait_for_exit(1m) == 0
+    wait(10s)
+    expect play("", "--room 2").contains("2 turns") and play("p").contains("1 turn")
+  })
+}
+
 test "games that save at the same time lose nothing" with scenarios {
   set_time_limit(120s)
   on_machine(() => {
