@@ -1,11 +1,9 @@
 # Notes
 
 ## Open questions about the spec
-- **Should damage that appears during play end the game at once?** It doesn't. It counts as a save
-  that fails, so the file is left alone and play goes on under the warning. If it's still damaged
-  when I quit, the game names it and exits with 1.
-- **Does a hint change the position, when two games play one room?** No. Only a turn, an undo or a
-  clearing does, so `h` in a game that has fallen behind can't wipe out the other's turns.
+- **May par change, where the hints used to rotate a piece on the turn after putting it down?** It
+  does, since that's now a correction and par is how many turns the hints take. It touches about one
+  room in 400, and the first is room 230. The rooms themselves, and their kept stars, stay.
 
 ## Rules that must always hold
 1. An ornament lights only when exactly its colors reach it: none missing, and none extra.
@@ -17,9 +15,13 @@
 7. If I keep following the hints, from any position, even a restored one, I win.
 8. Leaving a room or quitting, and then coming back, changes nothing about the room, its undo or its
    mark of help.
-9. No save, whatever is in it, gives a position that legal moves couldn't reach.
+9. No save, whatever is in it, gives a position that legal moves couldn't reach. A rotation
+   that took a turn before there were corrections is still that turn.
 10. A room's stars never fall and its best never rises, and play improves them only by a win that
     earned it.
+11. A correction never adds a turn, and leaves only what that one turn could have left in the first
+    place.
+12. One undo after any number of corrections gives the room as it was before that turn.
 
 ## Other rules that a player would notice
 - A red patch is a free square whose light adds up to exactly red, so white, yellow and magenta
@@ -39,23 +41,31 @@
   warning is of what waiting would do, and your move can still prevent that, or cause it.
 - A room is won as soon as every ornament is lit, even if the dog was about to step into a beam.
 - Putting a piece on another swaps them, in one turn. Clearing the room can be undone.
+- A correction keeps the mark of help, even if the hint came after the put.
+- A turn that a correction has made into a wait can't be corrected, so the next rotation is a turn.
 - Rooms 1 to 4 always have a red filter. Later ones have only the pieces that the ornaments need.
 - From room 10 on, rooms are as hard as 6, 7, 8 and 9 in turn. Any room can be played, won or not.
 - The hints keep to one plan while you follow them. A new plan is a move that wins at once if there
   is one, and otherwise leads to the layout that the room was made from. It needn't be the quickest.
+- A hint may be a correction of my last turn, and is then worded like any other put.
 - A hint says to undo if it finds no way on, which may rarely be needless.
 - A hint says that a piece is "for the ornaments" if it's in the room's layout and the plan leaves
   it there, and "to finish" if it wins. Any other is "to coax the dog", even a mere shield for it.
-- The hints' plan is kept with the room, so they carry on where they left off.
+- The hints' plan is kept with the room, so they carry on where they left off. One from before
+  there were corrections is dropped if it needs a rotation to take a turn that it no longer takes.
 - `n`, `p` and `q` don't ask first.
 - At 0 turns, `c` is a clearing that can be undone if it removes the mark of help, and otherwise
   does nothing. A win that undo brings back is described by the mark as it then stands.
 - A game picks up what another has saved when it enters a room or opens the list. The position on
   its screen never changes by itself.
+- When two games play one room, only a turn, a correction, an undo or a clearing changes its
+  position. So `h` in a game that has fallen behind can't wipe out the other's turns.
 - The room that I was last in is where any game last started, went, played or quit.
 - A save that failed is tried again at each change, every second, and on quitting. Quitting waits
   for any other game that's in the middle of a save.
 - Damage to the save is found at the start. But if it's intact and holds moves that a room doesn't
   allow, that's found on entering the room, and the game then names it and exits with 1.
+- Damage that appears during play counts as a save that fails, so the file is left alone and play
+  goes on under the warning. If it's still damaged when I quit, the game names it and exits with 1.
 - In the list, `w` and `s` choose too, and `q` quits. Choosing, or a refusal, drops what was typed.
 - While the window is smaller than 80×24, no key plays.
