@@ -1,0 +1,60 @@
+// A room and its last turn, which together say whether a move is a new turn or a correction.
+import ./grid { Square }
+import ./room { Move, Refusal, Room }
+
+// A move, and the room that it was made in.
+pub data Turn { from: Frozen<Room>, move: Move }
+
+// The rooms are shared, since the solver keeps many scenes that lead on from one another.
+pub type Scene { pub readonly room: Frozen<Room>, pub readonly last_turn: Turn? }
+  claim if @last_turn is some(last) { last.leads_to(@room) }
+
+pub spec fn Turn.leads_to(self, room: Room) -> Bool {
+  @from.after(@move) returns next and next == room
+}
+
+pub fn Scene.new(take room: Room, take last_turn: Turn? = none) -> Scene {
+  proved require if last_turn is some(last) { last.leads_to(room) }
+
+  Scene { room: Frozen.of(room), last_turn }
+}
+
+// Whether this move rotates the piece that the last turn put down.
+pub fn Scene.is_correction(self, move: Move) -> Bool {
+  @last_turn?.move is some(:put(last_square, last_piece))
+    and move is :put(square, piece)
+    and square == last_square
+    and piece.kind() == last_piece.kind()
+    and piece != last_piece
+}
+
+// The turn that a move amounts to. A correction is the last turn, taken again in another way.
+pub fn Scene.turn_for(self, move: Move) -> Turn {
+  if @is_correction(move) and @last_turn is some(last) {
+    is_as_it_stood = move is :put(square, piece) and last.from.tiles.at(square) == :piece(piece)
+    Turn { from: last.from, move: if is_as_it_stood { :wait } else { move } }
+  } else {
+    Turn { from: @room, move }
+  }
+}
+
+pub fn Scene.after(self, move: Move) -> Scene {
+  claim succeeds == @room.allows(move)
+  claim if fails Refusal(reason) { @room.is_true_reason(move, reason) }
+  claim if succeeds { result.last_turn == @turn_for(move) }
+
+  // A correction rotates its piece, and moves neither the dog nor anything else.
+  claim if succeeds {
+    result.room.sleeper == if @is_correction(move) { @room.sleeper } else { @room.dog_after_turn() }
+  }
+
+  claim if succeeds {
+    every square: Square {
+      result.room.tiles.at(square) == @room.tile_after(move, square)
+    }
+  }
+
+  if @room.refusal(move) is some(reason) { fail reason }
+  turn = @turn_for(move)
+  Scene(turn.from.after(turn.move), turn)
+}
