@@ -18,7 +18,7 @@ pub type App {
   // One piece of each kind that this room has, turned as it would be put down.
   pub readonly slots: List<Piece>,
   pub readonly chosen_slot: Size = 0,
-  // A hint, or why the last key did nothing, or else empty.
+  // A hint, or why the last key took no turn, or else empty.
   pub readonly notice: Text = "",
   pub is_reading_guide: Bool = false,
   // The list of rooms, while it's open.
@@ -108,13 +108,22 @@ spec fn App.took_turn_or_kept(self, earlier: App) -> Bool {
   @game.turns == earlier.game.turns + 1 or identical(self, App { ..earlier, notice: @notice })
 }
 
+// The last turn has been taken again, with the piece on the cursor's square turned another way.
+spec fn App.corrected(self, earlier: App) -> Bool {
+  move = Move.put(earlier.cursor, @held_piece())
+  earlier.game.scene().is_correction(move)
+    and earlier.game.scene().after(move) returns next
+    and @game.scene() == next
+    and @game.turns == earlier.game.turns
+}
+
 // Puts the held piece down, or turns it if it's there already.
 pub fn App.put(edit self) {
-  claim @took_turn_or_kept(old self)
+  claim @took_turn_or_kept(old self) or @corrected(old self)
 
   // An allowed put is played as it is, so a hint only has to ready the cursor and the piece.
   spec readied = Move.put(old @cursor, (old self).held_piece())
-  claim if (old @game).room.allows(readied) { @game.room == (old @game).room.after(readied) }
+  claim if (old @game).room.allows(readied) { @game.scene() == (old @game).scene().after(readied) }
 
   held = @held_piece()
   piece = if @game.room.tiles.at(@cursor) == :piece(held) { held.turned() } else { held }
@@ -136,12 +145,13 @@ pub fn App.wait(edit self) {
 }
 
 fn App.play(edit self, move: Move) {
-  @notice.clear()
+  is_correction = @game.scene().is_correction(move)
   @game.play(move) catch refusal {
     @notice = refusal.message
     return
   }
 
+  @notice = if is_correction { "Rotated. That took no turn." } else { "" }
   @keep_position()
 }
 

@@ -2,6 +2,7 @@
 import ./grid { Square }
 import ./puzzle { Puzzle }
 import ./room { Move, Refusal, Room }
+import ./scene { Scene, Turn }
 import ./solver
 
 pub type Hint = play(Move) | undo
@@ -63,20 +64,49 @@ pub fn Game.new(take puzzle: Puzzle) -> Game {
   Game { room: puzzle.start, puzzle: Frozen.of(puzzle) }
 }
 
+// The last turn is the one that undo would take back, so there's none just after a clearing.
+pub fn Game.scene(self) -> Scene {
+  if @past.last() is some(last) and last.step is :turn(move) {
+    Scene(@room, Turn { from: Frozen.of(last.room), move })
+  } else {
+    Scene(@room)
+  }
+}
+
+// Takes a turn, or corrects the last one.
 pub fn Game.play(edit self, move: Move) {
+  spec is_correction = (old self).scene().is_correction(move)
   claim succeeds == (old @room).allows(move)
-  claim if succeeds { @room.sleeper == (old @room).dog_after_turn() }
   claim if succeeds {
-    @room == (old @room).after(move) and @turns == old @turns + 1
+    @scene() == (old self).scene().after(move) and @is_helped == old @is_helped
   }
 
-  claim if succeeds { @follows(old self) and @is_helped == old @is_helped }
+  claim if succeeds and not is_correction {
+    @room.sleeper == (old @room).dog_after_turn()
+      and @room == (old @room).after(move)
+      and @turns == old @turns + 1
+      and @follows(old self)
+  }
+
+  // A correction adds no turn, the dog stays, and undo goes back to where it would have before.
+  claim if succeeds and is_correction {
+    @turns == old @turns and @room.sleeper == (old @room).sleeper
+  }
+
+  claim if succeeds and is_correction {
+    every earlier: Game {
+      if (old self).follows(earlier) { @follows(earlier) }
+    }
+  }
+
   claim if fails Refusal(reason) { @room.is_true_reason(move, reason) }
   claim if fails { identical(self, old self) }
 
-  next = @room.after(move)
+  before = @scene()
+  next = before.after(move)
   rest: List<Move> = if @plan.first() == move { copy @plan[1..] } else { [] }
-  @advance(:turn(move), next, @turns + 1)
+  if before.is_correction(move) { _ = @undo() }
+  @advance(:turn(before.turn_for(move).move), next.room.value, @turns + 1)
   @plan = rest
 }
 
@@ -169,8 +199,10 @@ pub fn Game.restore(puzzle: Puzzle, history: History) -> Game? {
       if left.is_told_by(puzzle, history) { game.is_on_way_to(left) }
     }
 
+    // A correction leaves no step of its own, so every move here is a whole turn.
     match step {
-      :turn(move) => game.play(move) catch _ { return none }
+      :turn(move) =>
+        game.advance(step, game.room.after(move) catch _ { return none }, game.turns + 1)
       :clearing(_) => game.advance(step, game.puzzle.start, 0)
     }
   }

@@ -90,14 +90,26 @@ fn random_move(room: Room, edit rng: Rng) -> Move {
     return :lift(placed.square)
   }
 
+  if rng.below(3) == 0 and rng.choice(room.tiles.layout()) is some(placed) {
+    return :put(placed.square, rng.choice(placed.piece.kind().pieces()) else panic("no pieces"))
+  }
+
   lit = grid.all_squares.filter(square => room.beams.color_at(square) != :dark)
   square = rng.choice(if rng.below(5) == 0 { grid.all_squares } else { lit }) else panic("no light")
   piece = rng.choice(room.all_pieces().flat_map(kind => kind.pieces())) else panic("no pieces")
   :put(square, piece)
 }
 
-test "undo and starting again agree with a plain list of positions" (seed: Int) {
-  var rng = random.new(seed), current = Game(Puzzle(1))
+// The square where a mirror or a prism has just appeared or turned, if that's what the turn did.
+fn square_just_aimed(before: Room, now: Room) -> grid.Square? {
+  grid.all_squares.first_where(
+    square => now.tiles.at(square) != before.tiles.at(square)
+      and now.tiles.at(square) is :piece(:mirror(_) | :prism(_))
+  )
+}
+
+test "corrections, undo and starting again agree with a plain list of positions" (seed: Int) {
+  var rng = random.new(seed), current = Game(Puzzle(rng.between(1, 2)))
   var positions: List<(Room, Int)> = [(current.room, 0)]
   for _ in 0..40 {
     (room, turns) = positions[positions.size - 1]
@@ -110,15 +122,30 @@ test "undo and starting again agree with a plain list of positions" (seed: Int) 
         _ = current.restart()
         if turns > 0 { positions.push(positions[0]) }
       }
-      else => {
-        move = random_move(room, edit rng)
-        current.play(move) catch _ {}
-        if room.refusal(move) is none { positions.push((room.after(move), turns + 1)) }
+      else => for _ in 0..=rng.below(3) {
+        play_beside_model(edit current, edit positions, edit rng)
       }
     }
 
     expect positions.last() == (current.room, current.turns)
   }
+}
+
+fn play_beside_model(edit current: Game, edit positions: List<(Room, Int)>, edit rng: Rng) {
+  (room, turns) = positions[positions.size - 1]
+  move = random_move(room, edit rng)
+  current.play(move) catch _ {}
+  if room.refusal(move) is not none { return }
+  if turns > 0 and move is :put(square, piece) and room.tiles.at(square).holds(piece.kind()) {
+    before = copy positions[positions.size - 2].0
+    if square_just_aimed(before, room) == square {
+      instead: Move = if before.tiles.at(square) == :piece(piece) { :wait } else { move }
+      positions[positions.size - 1] = (before.after(instead), turns)
+      return
+    }
+  }
+
+  positions.push((room.after(move), turns + 1))
 }
 
 test "from the start, the hints are the known solution" {

@@ -13,7 +13,7 @@ pub data Position {
   history: Frozen<History> = Frozen.of(History {}),
   // This follows from the history, but making every room to find out would take too long.
   is_under_way: Bool = false,
-  // The time of the last turn, undo or clearing.
+  // The time of the last turn, correction, undo or clearing.
   changed_at: ChangeTime = Moment.epoch(),
 }
 
@@ -46,7 +46,7 @@ pub fn Progress.visit(edit self, number: RoomNumber, now: Moment) {
   @last_visit = Visit { number, at: @last_visit.map(last => time_after(last.at, now)) else now }
 }
 
-// Keeps the game after a turn, an undo or a clearing.
+// Keeps the game after a turn, a correction, an undo or a clearing.
 pub fn Progress.keep(edit self, game: Game, now: Moment) {
   spec was = (old self).entry(game.puzzle.number)
   claim @entry(game.puzzle.number).position.history.value == game.history()

@@ -58,6 +58,22 @@ test "a room and its undo are kept after quitting, and the game opens there" wit
   })
 }
 
+test "a correction is kept after quitting, and so is the chance to make one" with scenarios {
+  on_machine(() => {
+    for screen in [play("www2\rzu\r", "--room 2"), play("www")] {
+      expect screen.contains("1 turn ") and screen.contains("green east")
+    }
+
+    if each(false, true) {
+      screen = play("www2rr\r")
+      expect screen.contains("1 turn ") and screen.contains("green south")
+    }
+
+    screen = play("uwww")
+    expect screen.contains("0 turns") and screen.contains("C5: the floor")
+  })
+}
+
 test "the rules come first only if nothing is saved" with scenarios {
   on_machine(() => {
     expect play("").contains("Press any key")
