@@ -2,8 +2,9 @@
 
 ## Open questions about the spec
 - **May par change, where the hints used to rotate a piece on the turn after putting it down?** It
-  does, since that's now a correction and par is how many turns the hints take. It touches about one
-  room in 400, and the first is room 230. The rooms themselves, and their kept stars, stay.
+  does, since that's now a correction and par is how many turns the hints take. Of the first 10,000
+  rooms, 25 have other hints, from room 230 on, and 15 of those a higher par, from room 413 on. The
+  rooms themselves, and their kept stars, are as they were.
 
 ## Rules that must always hold
 1. An ornament lights only when exactly its colors reach it: none missing, and none extra.

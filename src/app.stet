@@ -199,7 +199,7 @@ fn App.hold(edit self, piece: Piece) {
 }
 
 fn App.purpose(self, square: Square, piece: Piece) -> Str {
-  if @game.room.is_won_by([:put(square, piece)]) { return "to finish" }
+  if @game.scene().is_won_by([:put(square, piece)]) { return "to finish" }
 
   // A lure may stand just where the ornaments will need a piece later.
   is_in_goal = @game.puzzle.goal.has(Placement { square, piece })

@@ -111,3 +111,22 @@ test "each kind of piece in a room has one slot, which a digit can choose" {
   expect app.slots.size <= 9 and app.slots.all(piece => app.game.room.tray.has(piece.kind()))
   expect app.game.room.tray.all(kind => app.slots.count(piece => piece.kind() == kind) == 1)
 }
+
+test "the hints win in par turns, where they once rotated a piece straight after putting it" {
+  set_time_limit(120s)
+  var app = App(each(230, 413, 1045, 1433))
+  par = app.game.puzzle.par()
+  _ = take_hints(edit app, par)
+  expect app.game.room.is_won() and app.game.turns == par
+}
+
+test "a hint corrects a piece that's turned the wrong way, on the way or to finish" {
+  var app = App(2)
+  _ = take_hints(edit app, 3)
+  app.play(:put(square("C6"), :mirror(:rising)))
+  expect take_hint(edit app) == `Hint: put a \ mirror on C6, for the ornaments. Press Enter.`
+  expect app.game.turns == 4
+  app.play(:put(square("A6"), :prism(:north)))
+  expect take_hint(edit app) == "Hint: put a prism pointing west on A6, to finish. Press Enter."
+  expect app.game.room.is_won() and app.game.turns == 5
+}

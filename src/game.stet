@@ -38,7 +38,7 @@ pub type Game {
   claim every earlier in @past {
     if earlier.turns == 0 { earlier.room == @puzzle.start }
   }
-  claim @plan.is_empty() or @room.is_way_to_win(@plan)
+  claim @plan.is_empty() or @scene().is_way_to_win(@plan)
   // Each position came from the one before by a legal move or a clearing, in a restored game too.
   claim every at in 1..@past.size {
     @past[at - 1].leads_to(@past[at].room, @past[at].turns, @puzzle.start)
@@ -207,7 +207,7 @@ pub fn Game.restore(puzzle: Puzzle, history: History) -> Game? {
     }
   }
 
-  if not history.plan.is_empty() and not game.room.is_won_by(history.plan) { return none }
+  if not history.plan.is_empty() and not game.scene().is_won_by(history.plan) { return none }
   (game.is_helped, game.plan) = (history.is_helped, history.plan)
   game
 }
@@ -224,7 +224,7 @@ pub fn Game.hint(edit self) -> Hint? {
   // Once a turn has been taken, a new plan never overlooks a move that wins at once.
   claim if (old @plan).is_empty() and @turns > 0 {
     every move: Move {
-      if @room.is_way_to_win([move]) { @plan.size == 1 }
+      if @scene().is_way_to_win([move]) { @plan.size == 1 }
     }
   }
 
@@ -240,14 +240,15 @@ pub fn Game.plans_to_change(self, square: Square) -> Bool {
 }
 
 fn Game.find_plan(self) -> List<Move>? {
-  claim if result is some(moves) { @room.is_way_to_win(moves) } else { @turns > 0 }
+  claim if result is some(moves) { @scene().is_way_to_win(moves) } else { @turns > 0 }
 
   if @turns == 0 { return @puzzle.solution }
-  if solver.winning_move(@room) is some(move) { return [move] }
+  start = @scene()
+  if solver.winning_move(start) is some(move) { return [move] }
 
   // Neither search finds all that the other does. The second frees a dog that pieces have fenced
   // in, and the generator does without it, since it would change some of the numbered rooms.
-  solver.solve(@room, @puzzle.goal) else solver.solve(@room, @puzzle.goal, :past_pieces)
+  solver.solve(start, @puzzle.goal) else solver.solve(start, @puzzle.goal, :past_pieces)
 }
 
 // A player who does as each hint says, from any position. It's here to be proved, and the game

@@ -239,7 +239,7 @@ test "room 55's hints don't put a mirror down in the shade, just to lift it agai
 
 // Each piece has to make a difference, so the moves mustn't win without it, whether its turns are
 // skipped, or spent waiting, or on lifting the piece that it would have replaced.
-fn check_every_piece_is_useful(start: Room, moves: [Move]) {
+fn check_every_piece_is_useful(start: Scene, moves: [Move]) {
   for at, move in moves {
     :put(square, _) = move else continue
     rest = moves[at + 1..]
@@ -257,13 +257,13 @@ fn check_every_piece_is_useful(start: Room, moves: [Move]) {
 test "every piece in a room's solution is useful" {
   set_time_limit(120s)
   made = Puzzle(each(1..=60))
-  check_every_piece_is_useful(made.start, made.solution)
+  check_every_piece_is_useful(Scene(made.start), made.solution)
 }
 
 test "so are those in two rooms where it's harder to see" {
   // One had a put that only passed the time, and the other one that only displaced a filter.
   made = Puzzle(each(5307, 5595))
-  check_every_piece_is_useful(made.start, made.solution)
+  check_every_piece_is_useful(Scene(made.start), made.solution)
 }
 
 // A game that's some way into its solution, and has then had a few stray moves.
@@ -283,7 +283,7 @@ test "so is every piece in a plan that's made later" (seed: Int) {
   set_time_limit(120s)
   var rng = random.new(seed), current = game_astray(edit rng)
   _ = current.hint()
-  check_every_piece_is_useful(current.room, current.plan)
+  check_every_piece_is_useful(current.scene(), current.plan)
 }
 
 test "a dog that's fenced in by the player's pieces is no reason to undo" {
@@ -320,6 +320,22 @@ test "nor is any position on the way through a room's own solution" {
   var current = Game(Puzzle(each(3, 7, 9, 55, 1908)))
   for move in copy current.puzzle.solution {
     expect current.find_plan() is not none
+    current.play(move)
+  }
+}
+
+test "the hints win after any of a solution's pieces is put down the wrong way" {
+  set_time_limit(120s)
+  var current = Game(Puzzle(each(3, 5, 7, 9, 230, 413)))
+  for move in copy current.puzzle.solution {
+    if move is :put(square, piece) {
+      for wrong in piece.kind().pieces() {
+        var astray = copy current
+        astray.play(:put(square, wrong)) catch _ { continue }
+        _ = follow_hints(edit astray)
+      }
+    }
+
     current.play(move)
   }
 }

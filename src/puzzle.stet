@@ -3,6 +3,7 @@ import random
 import ./design { Recipe }
 import ./floor { Kind, Placement }
 import ./room { Move, Room }
+import ./scene { Scene }
 import ./solver
 
 pub type RoomNumber = Int where it >= 1, "has to be 1 or more"
@@ -14,7 +15,7 @@ pub type Puzzle {
   pub readonly goal: List<Placement>,
   pub readonly solution: List<Move>,
 }
-  claim @start.is_way_to_win(@solution)
+  claim Scene(@start).is_way_to_win(@solution)
   claim @start.is_blocked_by_dog()
 
 // The rooms follow the recipes in order, and then this many of the last come around in turn.
@@ -40,7 +41,7 @@ pub fn Puzzle.new(number: RoomNumber) -> Puzzle {
     if number < first_without_spare_filter { tray.push_unique(:filter(:red)) }
     start = Room(drawn.tiles, drawn.sunbeam, drawn.sleeper, tray)
     if start.is_dog_awake() or not start.is_blocked_by_dog() { continue }
-    solution = solver.solve(start, drawn.goal) else continue
+    solution = solver.solve(Scene(start), drawn.goal) else continue
     return Puzzle { number, start, goal: drawn.goal, solution }
   }
 }

@@ -1,13 +1,14 @@
 // Plays the solution, and returns how many steps the dog takes.
 fn dog_steps_in_solution(made: Puzzle) -> Int {
-  var current = made.start, steps = 0
+  var current = Scene(made.start), steps = 0
   for move in made.solution {
-    expect not current.is_won()
-    if current.next_step is not none { steps += 1 }
+    // Par counts each of these moves as a turn.
+    expect not current.room.is_won() and not current.is_correction(move)
+    if current.room.next_step is not none { steps += 1 }
     current = current.after(move)
   }
 
-  expect current.is_won()
+  expect current.room.is_won()
   steps
 }
 
@@ -64,6 +65,11 @@ test "the rooms are the ones that players already know" {
     "sun I1, dog A7, A1B A2B G2W D4M H6M A8R",
     "sun F8, dog L7, I2R I4Y G6B I6M C7R L8G",
   ]
+}
+
+test "a room's par stays as it was before corrections, if its hints never needed one" {
+  (number, par) = each((2113, 14), (3257, 11))
+  expect Puzzle(number).par() == par
 }
 
 test "the recipes get harder, and then repeat" {

@@ -14,6 +14,15 @@ pub fn Move.changes(self, square: Square) -> Bool {
   self is :put(target, _) | :lift(target) and target == square
 }
 
+// Whether both put the same kind of piece on the same square, turned different ways.
+pub fn Move.rotates(self, other: Move) -> Bool {
+  self is :put(square, piece)
+    and other is :put(other_square, other_piece)
+    and square == other_square
+    and piece.kind() == other_piece.kind()
+    and piece != other_piece
+}
+
 pub table Refusal | message: Str {
   dog_is_awake    | "The dog is awake."
   already_won     | "Every ornament is already lit."
@@ -228,31 +237,16 @@ pub fn Room.will_waiting_wake_dog(self) -> Bool {
   next.is_dog_awake()
 }
 
-// Each of these moves is allowed in its turn, and the room is won after the last.
-pub spec fn Room.is_way_to_win(self, moves: [Move]) -> Bool {
-  if moves.is_empty() { return @is_won() }
-  @after(moves[0]) returns next and next.is_way_to_win(moves[1..])
-}
-
-// Returns the room after all of these moves, or none if one is refused.
+// Returns the room after a whole turn for each of these moves, or none if one is refused.
 pub fn Room.after_all(self, moves: [Move]) -> Room? {
-  claim (result is some(end) and end.is_won()) == @is_way_to_win(moves)
   claim if result is some(end) { end.keeps_fixtures_of(self) }
 
   var room = self
-  for at, move in moves {
-    invariant room.is_way_to_win(moves[at..]) == @is_way_to_win(moves)
-
+  for move in moves {
     room = room.after(move) catch _ { return none }
   }
 
   room
-}
-
-pub fn Room.is_won_by(self, moves: [Move]) -> Bool {
-  claim result == @is_way_to_win(moves)
-
-  @after_all(moves) is some(end) and end.is_won()
 }
 
 // Whether some ornament has only walls, furniture and the dog around it.

@@ -19,13 +19,12 @@ pub fn Scene.new(take room: Room, take last_turn: Turn? = none) -> Scene {
   Scene { room: Frozen.of(room), last_turn }
 }
 
+// The same room, with nothing in it to correct.
+pub fn Scene.without_last_turn(self) -> Scene { Scene { room: @room, last_turn: none } }
+
 // Whether this move rotates the piece that the last turn put down.
 pub fn Scene.is_correction(self, move: Move) -> Bool {
-  @last_turn?.move is some(:put(last_square, last_piece))
-    and move is :put(square, piece)
-    and square == last_square
-    and piece.kind() == last_piece.kind()
-    and piece != last_piece
+  @last_turn is some(last) and move.rotates(last.move)
 }
 
 // The turn that a move amounts to. A correction is the last turn, taken again in another way.
@@ -57,4 +56,23 @@ pub fn Scene.after(self, move: Move) -> Scene {
   if @room.refusal(move) is some(reason) { fail reason }
   turn = @turn_for(move)
   Scene(turn.from.after(turn.move), turn)
+}
+
+// Each of these moves is allowed in its turn, and the room is won after the last.
+pub spec fn Scene.is_way_to_win(self, moves: [Move]) -> Bool {
+  if moves.is_empty() { return @room.is_won() }
+  @after(moves[0]) returns next and next.is_way_to_win(moves[1..])
+}
+
+pub fn Scene.is_won_by(self, moves: [Move]) -> Bool {
+  claim result == @is_way_to_win(moves)
+
+  var current = self
+  for at, move in moves {
+    invariant current.is_way_to_win(moves[at..]) == @is_way_to_win(moves)
+
+    current = current.after(move) catch _ { return false }
+  }
+
+  current.room.is_won()
 }

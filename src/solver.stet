@@ -6,34 +6,51 @@ import ./floor { Kind, Piece, Placement }
 import ./grid
 import ./lures { Reach }
 import ./room { Move, Room }
+import ./scene { Scene }
 
 // These bound the search, so that a hint comes at once.
 const max_lures = 3
 const max_waits = 6
 
-// Some moves, and the room that they lead to.
-type Attempt { room: Room, moves: List<Move> = [] }
+// Some moves, and the scene that they lead to.
+type Attempt { scene: Scene, moves: List<Move> = [] }
+
+// How a replay takes a move that rotates the piece which was just put down.
+type Rotations = corrections | whole_turns
 
 // Returns none if the search finds nothing, which doesn't show that there's no way.
-pub fn solve(start: Room, goal: [Placement], reach: Reach = :around_pieces) -> List<Move>? {
+pub fn solve(start: Scene, goal: [Placement], reach: Reach = :around_pieces) -> List<Move>? {
   claim terminates
   claim if result is some(moves) { start.is_way_to_win(moves) }
 
   found = try search(start, goal, reach)
-  moves = without_needless_moves(start, found)
+
+  // Counting each rotation as a turn can open a way to fewer moves, in which none is left. If
+  // one is, Enter would make it a correction and the dog would miss a step, so that way is no use.
+  var moves = without_needless_moves(start, found, :whole_turns)
+  if has_correction(start, moves) { moves = without_needless_moves(start, found) }
   if not start.is_won_by(moves) { panic("the search only plays moves that the rules allow") }
   moves
 }
 
+fn has_correction(start: Scene, moves: [Move]) -> Bool {
+  for at, move in moves {
+    previous = if at == 0 { start.last_turn?.move } else { moves[at - 1] }
+    if previous is some(last) and move.rotates(last) { return true }
+  }
+
+  false
+}
+
 // Returns a move that wins at once. A player who has nearly won in a way of their own shouldn't be
 // told to take it all apart.
-pub fn winning_move(start: Room) -> Move? {
+pub fn winning_move(start: Scene) -> Move? {
   claim if result is some(move) { start.is_way_to_win([move]) }
   claim if result is none {
     every move: Move { not start.is_way_to_win([move]) }
   }
 
-  for move in moves_to_try(start) {
+  for move in moves_to_try(start.room) {
     if start.is_won_by([move]) { return move }
   }
 
@@ -82,10 +99,11 @@ fn pieces_of(kinds: [Kind]) -> List<Piece> {
   pieces
 }
 
-fn search(start: Room, goal: [Placement], reach: Reach) -> List<Move>? {
-  var attempts: List<Attempt> = [Attempt { room: start }], tried = Set.of([start.sleeper])
+fn search(start: Scene, goal: [Placement], reach: Reach) -> List<Move>? {
+  var attempts: List<Attempt> = [Attempt { scene: start }], tried = Set.of([start.room.sleeper])
   for lure_count in 0..=max_lures {
-    wins = attempts.filter_map(attempt => attempt.arranged(goal)).filter(end => end.room.is_won())
+    wins =
+      attempts.filter_map(attempt => attempt.arranged(goal)).filter(end => end.scene.room.is_won())
     if wins.min_by(win => win.moves.size) is some(best) { return best.moves }
     if lure_count < max_lures { attempts = lured_elsewhere(attempts, reach, edit tried) }
   }
@@ -98,9 +116,9 @@ fn lured_elsewhere(attempts: [Attempt], reach: Reach, edit tried: Set<Dog>) -> L
   var shortest = Map<Dog, Attempt>()
   for attempt in attempts {
     // The pieces that are on the floor may be a lure already.
-    for lure in [attempt.room.tiles.layout()] + lures.find(attempt.room, reach) {
+    for lure in [attempt.scene.room.tiles.layout()] + lures.find(attempt.scene.room, reach) {
       lured = attempt.arranged(lure) else continue
-      sleeper = lured.room.sleeper
+      sleeper = lured.scene.room.sleeper
       if tried.has(sleeper) { continue }
       if shortest.get(sleeper) is some(best) and best.moves.size <= lured.moves.size { continue }
       shortest[sleeper] = lured
@@ -117,12 +135,12 @@ fn Attempt.arranged(self, layout: [Placement]) -> Attempt? {
   var current = copy self, waits = 0
 
   // Each turn makes one of the changes or waits, and one more round finds nothing left to do.
-  for _ in 0..=changes_toward(@room, layout).size + max_waits {
-    if current.room.is_won() { return current }
-    changes = changes_toward(current.room, layout)
+  for _ in 0..=changes_toward(@scene.room, layout).size + max_waits {
+    if current.scene.room.is_won() { return current }
+    changes = changes_toward(current.scene.room, layout)
     if current.after_gentlest(changes) is some(next) {
       current = next
-    } else if current.room.next_step is none {
+    } else if current.scene.room.next_step is none {
       return if changes.is_empty() { current } else { none }
     } else {
       // A dog can pace for ever, when its own shadow moves the warmth.
@@ -159,7 +177,7 @@ fn Attempt.after_gentlest(self, moves: [Move]) -> Attempt? {
   var stirring: Attempt? = none
   for move in moves {
     next = @after(move) else continue
-    if next.room.next_step is none { return next }
+    if next.scene.room.next_step is none { return next }
     if stirring is none { stirring = next }
   }
 
@@ -167,8 +185,12 @@ fn Attempt.after_gentlest(self, moves: [Move]) -> Attempt? {
 }
 
 fn Attempt.after(self, move: Move) -> Attempt? {
-  next = @room.after(move) catch _ { return none }
-  if next.is_dog_awake() { none } else { Attempt { room: next, moves: (copy @moves) + [move] } }
+  next = @scene.after(move) catch _ { return none }
+  if next.room.is_dog_awake() {
+    none
+  } else {
+    Attempt { scene: next, moves: (copy @moves) + [move] }
+  }
 }
 
 // A wait is less to ask of the player than a lift, and a lift less than a put.
@@ -181,9 +203,13 @@ fn effort(moves: [Move]) -> Int {
 }
 
 // Drops moves until none can be spared, so that a hint never asks for busywork.
-fn without_needless_moves(start: Room, take found: List<Move>) -> List<Move> {
+fn without_needless_moves(
+  start: Scene,
+  take found: List<Move>,
+  rotations: Rotations = :corrections,
+) -> List<Move> {
   var moves = found
-  while easier_win(start, moves) is some(easier) {
+  while easier_win(start, moves, rotations) is some(easier) {
     decreases effort(moves)
 
     moves = easier
@@ -192,14 +218,17 @@ fn without_needless_moves(start: Room, take found: List<Move>) -> List<Move> {
   moves
 }
 
-fn easier_win(start: Room, moves: [Move]) -> List<Move>? {
+fn easier_win(start: Scene, moves: [Move], rotations: Rotations) -> List<Move>? {
   claim if result is some(easier) { effort(easier) < effort(moves) }
 
   for waits_if_stuck in [false, true] {
     for at, move in moves {
       for instead in stand_ins(move) {
-        replay = replayed(start, (copy moves[..at]) + instead + moves[at + 1..], waits_if_stuck)
-        if replay.room.is_won() and effort(replay.moves) < effort(moves) { return replay.moves }
+        changed = (copy moves[..at]) + instead + moves[at + 1..]
+        replay = replayed(start, changed, waits_if_stuck, rotations)
+        if replay.scene.room.is_won() and effort(replay.moves) < effort(moves) {
+          return replay.moves
+        }
       }
     }
   }
@@ -218,9 +247,10 @@ fn stand_ins(move: Move) -> List<List<Move>> {
 
 // Skips, or waits out, any move that would wake the dog or can't be made, such as lifting a piece
 // that was never put down.
-fn replayed(start: Room, moves: [Move], waits_if_stuck: Bool) -> Attempt {
-  var current = Attempt { room: start }
+fn replayed(start: Scene, moves: [Move], waits_if_stuck: Bool, rotations: Rotations) -> Attempt {
+  var current = Attempt { scene: start }
   for move in moves {
+    if rotations == :whole_turns { current.scene = current.scene.without_last_turn() }
     if current.after(move) is some(next) {
       current = next
     } else if waits_if_stuck and current.after(:wait) is some(next) {

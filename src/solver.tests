@@ -17,7 +17,7 @@ fn mirror_at(name: Str) -> List<Placement> {
 }
 
 fn solution(start: Room, goal: [Placement]) -> List<Move> {
-  solve(start, goal) else panic("no solution was found")
+  solve(Scene(start), goal) else panic("no solution was found")
 }
 
 test "with the dog out of the way, it just builds the layout" {
@@ -38,32 +38,32 @@ test "it coaxes the dog out of a passage in stages, with a filter or a prism" {
 }
 
 test "it finds nothing if no piece makes red light" {
-  expect solve(room_of(passage, [:mirror, :mirror, :filter(:blue)]), mirror_at("F1")) is none
+  expect solve(Scene(room_of(passage, [:mirror, :mirror, :filter(:blue)])), mirror_at("F1")) is none
 }
 
 test "it gives up on a layout that can't be built" {
   two_on_one_square =
     mirror_at("H5") + [Placement { square: square("H5"), piece: :mirror(:rising) }]
-  expect solve(room_of(["=..", "G"], [:mirror]), two_on_one_square) is none
+  expect solve(Scene(room_of(["=..", "G"], [:mirror])), two_on_one_square) is none
 }
 
 test "a move that wins at once is found, whether it puts or lifts" {
-  expect winning_move(room_of(["=../", "...W"], [])) == :put(square("D1"), :mirror(:falling))
-  expect winning_move(room_of(["=g.W"], [])) == :lift(square("B1"))
-  expect winning_move(room_of(["=...", "...G"], [:mirror])) is none
+  expect winning_move(Scene(room_of(["=../", "...W"], []))) == :put(square("D1"), :mirror(:falling))
+  expect winning_move(Scene(room_of(["=g.W"], []))) == :lift(square("B1"))
+  expect winning_move(Scene(room_of(["=...", "...G"], [:mirror]))) is none
 }
 
 test "a piece isn't lifted just to be put back" {
   (first, second) = (square("C1"), square("C2"))
   (put, finish) = (Move.put(first, :mirror(:falling)), Move.put(second, :mirror(:falling)))
   start = room_of(["=..", "...W"], [:mirror, :mirror])
-  expect without_needless_moves(start, [put, :lift(first), put, finish]) == [put, finish]
+  expect without_needless_moves(Scene(start), [put, :lift(first), put, finish]) == [put, finish]
 }
 
 test "a piece isn't put down just to displace another" {
   // The mirror is in the shade, so it only has to go back to the tray.
   start = room_of(["=..", "..W", "/"], [:prism])
   finish = Move.put(square("C1"), :mirror(:falling))
-  expect without_needless_moves(start, [:put(square("A3"), :prism(:east)), finish])
+  expect without_needless_moves(Scene(start), [:put(square("A3"), :prism(:east)), finish])
     == [:lift(square("A3")), finish]
 }
