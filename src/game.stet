@@ -184,7 +184,13 @@ pub fn Game.history(self) -> History {
 
 // Plays the history out again. Returns none if the rules don't allow it.
 pub fn Game.restore(puzzle: Puzzle, history: History) -> Game? {
-  claim if result is some(game) { game.is_told_by(puzzle, history) }
+  claim if result is some(game) {
+    game.is_told_by(puzzle, History { ..history, plan: game.plan })
+  }
+
+  claim if result is some(game) and game.plan != history.plan {
+    game.plan.is_empty() and not game.scene().is_way_to_win(history.plan)
+  }
 
   // Any game comes back from its history just as it was, with its undo, its mark and its plan.
   claim every left: Game {
@@ -199,7 +205,8 @@ pub fn Game.restore(puzzle: Puzzle, history: History) -> Game? {
       if left.is_told_by(puzzle, history) { game.is_on_way_to(left) }
     }
 
-    // A correction leaves no step of its own, so every move here is a whole turn.
+    // A correction leaves no step of its own, so every move here is a whole turn. In a save from
+    // before there were corrections, that may be one that rotates the piece just put down.
     match step {
       :turn(move) =>
         game.advance(step, game.room.after(move) catch _ { return none }, game.turns + 1)
@@ -207,9 +214,14 @@ pub fn Game.restore(puzzle: Puzzle, history: History) -> Game? {
     }
   }
 
-  if not history.plan.is_empty() and not game.scene().is_won_by(history.plan) { return none }
-  (game.is_helped, game.plan) = (history.is_helped, history.plan)
-  game
+  game.is_helped = history.is_helped
+  if history.plan.is_empty() or game.scene().is_won_by(history.plan) {
+    game.plan = history.plan
+    return game
+  }
+
+  // A plan from then may need such a turn too. That isn't damage, and the next hint plans afresh.
+  if game.room.after_all(history.plan) is some(end) and end.is_won() { game } else { none }
 }
 
 // Returns the first move of a way to win, or says to undo if none is found. Undoing leads back to

@@ -1,4 +1,5 @@
 import random { Rng }
+import ./floor
 import ./grid
 import ./pictures
 
@@ -202,6 +203,46 @@ test "the hints keep to their plan, though the game is restored before each" {
     current = Game.restore(made, current.history()) else panic("its own history was refused")
     expect current.hint() == :play(move)
     current.play(move)
+  }
+}
+
+test "a rotation that took a turn before there were corrections is still that turn" {
+  (north, east, south) = (prism_on("C5", :north), prism_on("C5", :east), prism_on("C5", :south))
+  history = History { steps: [:turn(north), :turn(east)] }
+  var current = Game.restore(Puzzle(2), history) else panic("an old history was refused")
+  expect current.turns == 2 and current.room.sleeper.square.name() == "A4"
+  current.play(south)
+  expect current.history().steps == [:turn(north), :turn(south)]
+  expect current.undo() and current.turns == 1 and current.room.sleeper.square.name() == "A3"
+}
+
+fn prism_on(name: Str, tip: grid.Heading) -> Move { :put(pictures.square(name), :prism(tip)) }
+
+fn mirror_on(name: Str, slant: floor.Slant) -> Move { :put(pictures.square(name), :mirror(slant)) }
+
+test "a save that was following such a plan opens at any point in it, and its hints win" {
+  set_time_limit(120s)
+  made = Puzzle(413)
+  old_plan: List<Move> = [
+    prism_on("F6", :north),
+    :wait,
+    :wait,
+    :lift(pictures.square("F6")),
+    prism_on("F5", :north),
+    prism_on("F5", :south),
+    mirror_on("F8", :falling),
+    mirror_on("K5", :falling),
+    mirror_on("D5", :rising),
+    mirror_on("A7", :falling),
+    mirror_on("K7", :rising),
+  ]
+  for done in 0..=old_plan.size {
+    steps = old_plan[..done].map(move => Step.turn(move))
+    history = History { steps, is_helped: true, plan: copy old_plan[done..] }
+    var current = Game.restore(made, history) else panic("an old history was refused")
+    expect current.room == made.start.after_all(old_plan[..done]) and current.turns == done
+    expect current.is_helped and current.plan == if done < 6 { [] } else { history.plan }
+    _ = follow_hints(edit current)
   }
 }
 
