@@ -29,7 +29,6 @@ pub fn lines() -> List<Line> {
       board.piece_run(:prism(:east)),
       "A prism sends green out of its tip, red to its left and blue to its right.",
     ),
-    line(""),
     entry(
       Run { text: "u.u", style: palette.dog },
       "The dog wakes if light comes at its nose ●. From other sides, it's safe.",
@@ -48,7 +47,8 @@ pub fn lines() -> List<Line> {
     ),
     line(""),
     line("Putting a piece down, lifting one and waiting each take a turn. There's no"),
-    line("limit, and undo is free. Putting a piece down again rotates it."),
+    line("limit, and undo is free. Putting a piece down again rotates it. If your last"),
+    line("turn put it there, that's a correction: it takes no turn, and the dog stays."),
     line(""),
     line("A win earns one star after a hint, two with none, and three if it's also within"),
     line("par, the turns that the hints take. Clear the room to try again without help."),

@@ -127,6 +127,12 @@ test "? shows the rules, and the key that closes them does nothing else" {
   expect screen_after("?" + each("\r", "d", "?", "\x1b")) == screen_after("")
 }
 
+test "the rules explain corrections, and fit the window" {
+  screen = screen_after("?")
+  expect screen.contains("a correction: it takes no turn, and the dog stays.")
+  expect screen.contains("Press any key to play.")
+}
+
 test "Shift-Tab closes the rules, like any other key" {
   expect screen_after("?\x1b[Z") == screen_after("")
 }
