@@ -15,7 +15,7 @@ type Snapshot { room: Room, turns: Size, step: Step }
 
 spec fn Snapshot.leads_to(self, room: Room, turns: Int, start: Room) -> Bool {
   match @step {
-    :turn(move) => @room.after(move) returns next and next == room and turns == @turns + 1
+    :turn(move) => @room.leads_to(move, room) and turns == @turns + 1
     :clearing(_) => room == start and turns == 0
   }
 }
@@ -38,12 +38,12 @@ pub type Game {
   claim every earlier in @past {
     if earlier.turns == 0 { earlier.room == @puzzle.start }
   }
-  claim @plan.is_empty() or @scene().is_way_to_win(@plan)
   // Each position came from the one before by a legal move or a clearing, in a restored game too.
   claim every at in 1..@past.size {
     @past[at - 1].leads_to(@past[at].room, @past[at].turns, @puzzle.start)
   }
   claim if @past.last() is some(last) { last.leads_to(@room, @turns, @puzzle.start) }
+  claim @plan.is_empty() or scene_of(@room, @past).is_way_to_win(@plan)
 
 // One undo would go back to `earlier`, with all that could be undone from there.
 spec fn Game.follows(self, earlier: Game) -> Bool {
@@ -65,17 +65,39 @@ pub fn Game.new(take puzzle: Puzzle) -> Game {
 }
 
 // The last turn is the one that undo would take back, so there's none just after a clearing.
-pub fn Game.scene(self) -> Scene {
-  if @past.last() is some(last) and last.step is :turn(move) {
-    Scene(@room, Turn { from: Frozen.of(last.room), move })
-  } else {
-    Scene(@room)
+fn scene_of(room: Room, past: [Frozen<Snapshot>]) -> Scene {
+  proved require if past.last() is some(last) and last.step is :turn(move) {
+    last.room.leads_to(move, room)
   }
+
+  if past.last() is some(last) and last.step is :turn(move) {
+    Scene(room, Turn { from: Frozen.of(last.room), move })
+  } else {
+    Scene(room)
+  }
+}
+
+pub fn Game.scene(self) -> Scene { scene_of(@room, @past) }
+
+// The last turn put a mirror or a prism on a square, and this puts it there turned another way.
+spec fn Game.is_corrected_by(self, move: Move) -> Bool {
+  @past.last() is some(last)
+    and last.step is :turn(:put(square, was))
+    and move is :put(target, piece)
+    and target == square
+    and piece != was
+    and (was, piece) is (:mirror(_), :mirror(_)) | (:prism(_), :prism(_))
+}
+
+// The room is what this put would have left, or a wait if the piece stood that way already.
+spec fn Game.is_as_if_put(self, move: Move, earlier: Room) -> Bool {
+  is_wait = move is :put(square, piece) and earlier.tiles.at(square) == :piece(piece)
+  earlier.leads_to(if is_wait { :wait } else { move }, @room)
 }
 
 // Takes a turn, or corrects the last one.
 pub fn Game.play(edit self, move: Move) {
-  spec is_correction = (old self).scene().is_correction(move)
+  spec is_correction = (old self).is_corrected_by(move)
   claim succeeds == (old @room).allows(move)
   claim if succeeds {
     @scene() == (old self).scene().after(move) and @is_helped == old @is_helped
@@ -95,10 +117,11 @@ pub fn Game.play(edit self, move: Move) {
 
   claim if succeeds and is_correction {
     every earlier: Game {
-      if (old self).follows(earlier) { @follows(earlier) }
+      if (old self).follows(earlier) { @follows(earlier) and @is_as_if_put(move, earlier.room) }
     }
   }
 
+  claim if succeeds and (old @plan).first() == move { @plan == (old @plan)[1..] }
   claim if fails Refusal(reason) { @room.is_true_reason(move, reason) }
   claim if fails { identical(self, old self) }
 
@@ -275,7 +298,12 @@ pub fn Game.win_by_hints(edit self) {
     // With the dog awake, the screen says to undo without being asked.
     advice = (if @room.is_dog_awake() { some(Hint.undo) } else { @hint() }) else return
     match advice {
-      :play(move) => @play(move)
+      :play(move) => {
+        spec planned = @plan.size
+        @play(move)
+        prove @plan.size == planned - 1
+        prove if @plan.is_empty() { @room.is_won() }
+      }
       :undo => _ = @undo()
     }
   }

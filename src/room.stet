@@ -221,6 +221,15 @@ pub fn Room.after(self, move: Move) -> Room {
   Room(tiles, @sunbeam, @dog_after_turn(), tray)
 }
 
+// A turn with this move gives `next`. What that means for the dog and the floor is spelled out, for
+// proofs about a turn that was taken earlier.
+pub spec fn Room.leads_to(self, move: Move, next: Room) -> Bool {
+  @after(move) returns played
+    and played == next
+    and next.sleeper == @dog_after_turn()
+    and every square: Square { next.tiles.at(square) == @tile_after(move, square) }
+}
+
 fn return_to_tray(edit tiles: Floor, edit tray: List<Kind>, square: Square) {
   claim every kind: Kind {
     count_of(kind, tiles, tray) == count_of(kind, old tiles, old tray)

@@ -7,14 +7,10 @@ pub data Turn { from: Frozen<Room>, move: Move }
 
 // The rooms are shared, since the solver keeps many scenes that lead on from one another.
 pub type Scene { pub readonly room: Frozen<Room>, pub readonly last_turn: Turn? }
-  claim if @last_turn is some(last) { last.leads_to(@room) }
-
-pub spec fn Turn.leads_to(self, room: Room) -> Bool {
-  @from.after(@move) returns next and next == room
-}
+  claim if @last_turn is some(last) { last.from.leads_to(last.move, @room) }
 
 pub fn Scene.new(take room: Room, take last_turn: Turn? = none) -> Scene {
-  proved require if last_turn is some(last) { last.leads_to(room) }
+  proved require if last_turn is some(last) { last.from.leads_to(last.move, room) }
 
   Scene { room: Frozen.of(room), last_turn }
 }
@@ -38,6 +34,8 @@ pub fn Scene.turn_for(self, move: Move) -> Turn {
 }
 
 pub fn Scene.after(self, move: Move) -> Scene {
+  claim terminates
+  claim never panics except ["deep recursion"]
   claim succeeds == @room.allows(move)
   claim if fails Refusal(reason) { @room.is_true_reason(move, reason) }
   claim if succeeds { result.last_turn == @turn_for(move) }
