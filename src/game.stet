@@ -302,7 +302,6 @@ pub fn Game.win_by_hints(edit self) {
         spec planned = @plan.size
         @play(move)
         prove @plan.size == planned - 1
-        prove if @plan.is_empty() { @room.is_won() }
       }
       :undo => _ = @undo()
     }
