@@ -227,6 +227,7 @@ pub spec fn Room.leads_to(self, move: Move, next: Room) -> Bool {
   @after(move) returns played
     and played == next
     and next.sleeper == @dog_after_turn()
+    and next.keeps_fixtures_of(self)
     and every square: Square { next.tiles.at(square) == @tile_after(move, square) }
 }
 
@@ -304,11 +305,4 @@ proof fn shut_in_is_dark(room: Room, square: Square) {
 pub proof fn stays_blocked_until_dog_moves(room: Room, move: Move) {
   require room.is_blocked_by_dog() and room.next_step is none
   claim if room.after(move) returns next { next.is_blocked_by_dog() }
-}
-
-pub proof fn dog_has_moved_in_every_win(room: Room, moves: [Move], end: Room) {
-  require room.is_blocked_by_dog() and room.after_all(moves) == end and end.is_won()
-  claim end.sleeper.square != room.sleeper.square
-
-  if end.sleeper.square == room.sleeper.square { blocked_room_is_not_won(end) }
 }

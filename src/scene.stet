@@ -38,7 +38,9 @@ pub fn Scene.after(self, move: Move) -> Scene {
   claim never panics except ["deep recursion"]
   claim succeeds == @room.allows(move)
   claim if fails Refusal(reason) { @room.is_true_reason(move, reason) }
-  claim if succeeds { result.last_turn == @turn_for(move) }
+  claim if succeeds {
+    result.last_turn == @turn_for(move) and result.room.keeps_fixtures_of(@room)
+  }
 
   // A correction rotates its piece, and moves neither the dog nor anything else.
   claim if succeeds {
@@ -62,15 +64,30 @@ pub spec fn Scene.is_way_to_win(self, moves: [Move]) -> Bool {
   @after(moves[0]) returns next and next.is_way_to_win(moves[1..])
 }
 
-pub fn Scene.is_won_by(self, moves: [Move]) -> Bool {
-  claim result == @is_way_to_win(moves)
+// Returns the scene after all of these moves, or none if one is refused.
+fn Scene.after_all(self, moves: [Move]) -> Scene? {
+  claim (result is some(end) and end.room.is_won()) == @is_way_to_win(moves)
+  claim if result is some(end) { end.room.keeps_fixtures_of(@room) }
 
   var current = self
   for at, move in moves {
     invariant current.is_way_to_win(moves[at..]) == @is_way_to_win(moves)
 
-    current = current.after(move) catch _ { return false }
+    current = current.after(move) catch _ { return none }
   }
 
-  current.room.is_won()
+  current
+}
+
+pub fn Scene.is_won_by(self, moves: [Move]) -> Bool {
+  claim result == @is_way_to_win(moves)
+
+  @after_all(moves) is some(end) and end.room.is_won()
+}
+
+pub proof fn dog_has_moved_in_every_win(start: Scene, moves: [Move], end: Scene) {
+  require start.room.is_blocked_by_dog() and start.after_all(moves) == end and end.room.is_won()
+  claim end.room.sleeper.square != start.room.sleeper.square
+
+  if end.room.sleeper.square == start.room.sleeper.square { room.blocked_room_is_not_won(end.room) }
 }
