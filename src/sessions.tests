@@ -130,6 +130,21 @@ test "a game that only looks on overwrites nothing, and picks up the other's pla
   })
 }
 
+test "a hint's mark is kept, though another game took a turn there and undid it" with scenarios {
+  on_machine(() => {
+    first = launch("--room 2")
+    _ = press(first, "3\r")
+    second = launch()
+    _ = press(first, "zu")
+    expect quit(first) == 0
+    expect press(second, "h").contains("Hint: let the dog take its step. Press z.")
+    expect press(second, "np").contains("Helped  1 turn ")
+    expect quit(second) == 0 and play("").contains("Helped  1 turn ")
+    screen = play("zxww1r\raa2rrr\r")
+    expect screen.contains("earned 1 star.") and screen.contains("★☆☆  Par 5  No best")
+  })
+}
+
 test "without XDG_STATE_HOME, it saves under the home folder" with scenarios {
   settings: List<Str> = ["HOME=/home/me", each("LANG=C", "XDG_STATE_HOME=")]
   scenarios.run(main.main, autostart: false, settings: settings, () => {
