@@ -10,7 +10,7 @@ fn frame_after(edit app: App, keys: Str, size: (Int, Int) = (80, 24)) -> Frame {
   session.render((edit provider) => with ui.View = edit provider { show(edit app) })
 }
 
-fn render(edit app: App, keys: Str, size: (Int, Int) = (80, 24)) -> Text {
+pub fn render(edit app: App, keys: Str, size: (Int, Int) = (80, 24)) -> Text {
   frame_after(edit app, keys, size).text()
 }
 
