@@ -2,7 +2,7 @@
 import ./floor { Kind, Piece, Placement }
 import ./game { Game }
 import ./grid { Heading, Square }
-import ./progress { Progress }
+import ./progress { Change, Progress }
 import ./puzzle { Puzzle, RoomNumber }
 import ./room { Move }
 import ./room_list { RoomList }
@@ -76,7 +76,9 @@ pub fn App.save_visit(edit self, is_last: Bool = false) {
 }
 
 pub fn App.sync(edit self, is_last: Bool = false) {
-  if not @has_found_damage { @save.sync(edit @progress, is_last) }
+  if not @has_found_damage {
+    @save.sync(edit @progress, (edit _merged) => {}, is_last)
+  }
 }
 
 pub fn App.open_list(edit self) {
@@ -152,29 +154,31 @@ fn App.play(edit self, move: Move) {
   }
 
   @notice = if is_correction { "Rotated. That took no turn." } else { "" }
-  @keep_position()
+  @keep(:position)
 }
 
 pub fn App.undo(edit self) {
   @notice.clear()
-  if @game.undo() { @keep_position() } else { @notice = "There's nothing to undo." }
+  if @game.undo() { @keep(:position) } else { @notice = "There's nothing to undo." }
 }
 
 pub fn App.restart(edit self) {
   @notice.clear()
-  if @game.restart() { @keep_position() }
+  if @game.restart() { @keep(:position) }
 }
 
-fn App.keep_position(edit self) {
-  @progress.keep(@game, Clock.now())
-  @save_visit()
+// The change is made to the room as it's saved, since another game may have been there meanwhile.
+fn App.keep(edit self, change: Change) {
+  if @has_found_damage { return }
+  now = Clock.now()
+  @save.sync(edit @progress, (edit merged) => merged.record(@game, change, now))
+  @progress.record(@game, change, now)
 }
 
 // Readies the cursor and the held piece too, so that one key takes the advice.
 pub fn App.show_hint(edit self) {
   hint = @game.hint() else return
-  @progress.keep_hint(@game)
-  @save_visit()
+  @keep(:hint)
   advice: Text = match hint {
     :play(:put(square, piece)) => {
       @cursor = square

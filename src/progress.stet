@@ -46,6 +46,18 @@ pub fn Progress.visit(edit self, number: RoomNumber, now: Moment) {
   @last_visit = Visit { number, at: @last_visit.map(last => time_after(last.at, now)) else now }
 }
 
+// What a key has done to a game.
+pub type Change = position | hint
+
+pub fn Progress.record(edit self, game: Game, change: Change, now: Moment) {
+  match change {
+    :position => @keep(game, now)
+    :hint => @keep_hint(game)
+  }
+
+  @visit(game.puzzle.number, now)
+}
+
 // Keeps the game after a turn, a correction, an undo or a clearing.
 pub fn Progress.keep(edit self, game: Game, now: Moment) {
   spec was = (old self).entry(game.puzzle.number)

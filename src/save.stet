@@ -58,15 +58,21 @@ pub fn Save.load(self) -> Progress {
 
 pub fn Save.is_working(self) -> Bool { @folder is not none and @failure is none }
 
-// Merges this game's progress and the file's, each into the other.
-pub fn Save.sync(edit self, edit progress: Progress, is_last: Bool = false) {
+// Merges this game's progress and the file's, each into the other. The file also gets `change`,
+// which is made after the merge and before any other game can save. `progress` doesn't get it.
+pub fn Save.sync(
+  edit self,
+  edit progress: Progress,
+  change: readonly fn(edit Progress),
+  is_last: Bool = false,
+) {
   folder = @folder else return
 
   // A game that was suspended halfway through its own save mustn't hold up every key of this one.
   // But the last sync gets no second try, so it waits its turn.
   wait = if is_last { forever } else if @failure is none { 2s } else { 20ms }
   @failure = none
-  merge_with_file(folder, edit progress, wait) catch e {
+  merge_with_file(folder, edit progress, change, wait) catch e {
     @failure = match e {
       Damaged(_) => :damaged
       io.Error(reason) => :disk(reason)
@@ -74,10 +80,19 @@ pub fn Save.sync(edit self, edit progress: Progress, is_last: Bool = false) {
   }
 }
 
-fn merge_with_file(folder: Path, edit progress: Progress, wait: Duration) {
+fn merge_with_file(
+  folder: Path,
+  edit progress: Progress,
+  change: readonly fn(edit Progress),
+  wait: Duration,
+) {
   io.make_folders(folder)
   io.update(file_in(folder), wait: wait, contents => {
     if contents is some(saved) { progress.merge(decode(saved)) }
-    encode(progress)
+
+    // This may be run again, or its result not saved, so it changes a copy.
+    var changed = copy progress
+    change(edit changed)
+    encode(changed)
   })
 }
