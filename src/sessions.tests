@@ -6,7 +6,7 @@ import server/scenarios {
 }
 import ./main
 import ./save
-import ./view
+import ./view { shows }
 
 const save_file = "/state/sunbeams/save"
 const warning = "Nothing is being saved!"
@@ -127,6 +127,46 @@ test "a game that only looks on overwrites nothing, and picks up the other's pla
     _ = press(player, "pz")
     expect press(onlooker, "w\r").contains("1 turn  Room 1")
     expect quit(onlooker) == 0 and play("n").contains("4 turns  Room 2")
+  })
+}
+
+const caught_up = "Another game has played here. This is the room as it now stands."
+
+test "a key in a forgotten window shows the other game's turns, and the next plays" with scenarios {
+  on_machine(() => {
+    (first, second) = (launch("--room 2"), launch("--room 2"))
+    _ = press(first, "3\rzxzz")
+    expect quit(first) == 0
+    expect shows(press(second, "z"), ["5 turns", caught_up])
+    screen = press(second, "z")
+    expect screen.contains("6 turns") and not screen.contains(caught_up)
+    expect press(second, "awwww").contains("B4: the dog")
+    expect shows(press(second, "uuuuussssd"), ["1 turn ", "C8: a filter that passes red"])
+  })
+}
+
+test "it shows the other game's mark of help too, and its win" with scenarios {
+  on_machine(() => {
+    (first, second) = (launch("--room 2"), launch("--room 2"))
+    _ = press(first, "h")
+    expect shows(press(second, "3\r"), ["C8: the floor", "Helped  0 turns", caught_up])
+    expect shows(press(second, view.usual_way), ["earned 1 star.", "★☆☆  Par 5  No best"])
+    won = press(first, "c")
+    expect shows(won, ["Helped  5 turns", "earned 1 star."]) and not won.contains(caught_up)
+    cleared = press(first, "c")
+    expect cleared.contains("0 turns") and not cleared.contains("Helped")
+  })
+}
+
+test "games in different rooms don't hold each other up" with scenarios {
+  on_machine(() => {
+    games = [launch("--room 2"), launch("--room 3")]
+    for turns in ["1 turn ", "2 turns", "3 turns"] {
+      for game in games {
+        screen = press(game, "z")
+        expect screen.contains(turns) and not screen.contains(caught_up)
+      }
+    }
   })
 }
 

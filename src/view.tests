@@ -385,7 +385,7 @@ test "the warning that nothing is saved is on every page, and hides nothing" {
 const rotated = "Rotated. That took no turn."
 const prism_on_c5 = "www2\r"
 
-fn shows(screen: Str, phrases: [Str]) -> Bool { phrases.all(words => screen.contains(words)) }
+pub fn shows(screen: Str, phrases: [Str]) -> Bool { phrases.all(words => screen.contains(words)) }
 
 fn dog_square(app: App) -> Text { app.game.room.sleeper.square.name() }
 
