@@ -1,4 +1,5 @@
 // These tests run whole games, as processes that share one simulated disk.
+import sim
 import extra/tui
 import server/scenarios {
   HostProcess, becomes_true, read_file_bytes, run_command, set_disk_fault, start_command, wait,
@@ -6,7 +7,7 @@ import server/scenarios {
 }
 import ./main
 import ./save
-import ./view { shows }
+import ./view { caught_up, shows }
 
 const save_file = "/state/sunbeams/save"
 const warning = "Nothing is being saved!"
@@ -129,8 +130,6 @@ test "a game that only looks on overwrites nothing, and picks up the other's pla
     expect quit(onlooker) == 0 and play("n").contains("4 turns  Room 2")
   })
 }
-
-const caught_up = "Another game has played here. This is the room as it now stands."
 
 test "a key in a forgotten window shows the other game's turns, and the next plays" with scenarios {
   on_machine(() => {
@@ -304,6 +303,28 @@ test "games that save at the same time lose nothing" with scenarios {
     })
 
     expect play("", "--room 1").contains("3 turns") and play("n").contains("2 turns")
+  })
+}
+
+test "of two keys at the same time in one room, one plays and the other shows that" with scenarios {
+  set_time_limit(120s)
+  on_machine(() => {
+    games = [launch("--room 2"), launch("--room 2")]
+    (key, played) = each(("\r", "C8: a / mirror"), ("h", "Helped  0 turns"))
+    sim.set_max_delay(20ms)  // A game that's kept waiting for 2 s counts its save as failed.
+    simulate(only: [], () => {
+      games[0].type_text(key)
+      games[1].type_text("z")
+      wait(5s)
+    })
+
+    screens = games.map(game => press(game)) + [play("")]
+    expect screens.count(screen => screen.contains(caught_up)) == 1
+    was_key_first = screens[1].contains(caught_up)
+    for screen in screens {
+      expect screen.contains(played) == was_key_first and not screen.contains(warning)
+      expect was_key_first or screen.contains("1 turn ")
+    }
   })
 }
 

@@ -381,6 +381,8 @@ test "the warning that nothing is saved is on every page, and hides nothing" {
   expect tui.row_width(panel.lines(app)[1]) == 0
 }
 
+pub const caught_up = "Another game has played here. This is the room as it now stands."
+
 // These are in room 2, where the cursor starts on C8.
 const rotated = "Rotated. That took no turn."
 const prism_on_c5 = "www2\r"

@@ -3,7 +3,7 @@ import system { FakeDisk }
 import ./app { App }
 import ./game { Game, Step }
 import ./save
-import ./view { render }
+import ./view { caught_up, render }
 
 with Fs, Disk, FileInfo, FileControl = FakeDisk.new()
 
@@ -47,5 +47,33 @@ test "a game that shows the room as it's saved has all that it does there saved"
     is_current = standing(games[window].game) == saved_standing()
     _ = render(edit games[window], keys.typed)
     if is_current { expect standing(games[window].game) == saved_standing() }
+  }
+}
+
+const playing_keys = "\rxzuch"
+
+test "no game replaces what it hasn't shown, and only a clearing removes the mark of help" (
+  steps: List<(Window, Keys)>,
+) {
+  set_time_limit(120s)
+  var games = List.filled(3, open_game())
+  for (window, keys) in steps {
+    for key in keys.typed.bytes {
+      (before, saved) = (copy games[window], saved_standing())
+      is_behind = standing(before.game) != saved
+      screen = render(edit games[window], "{Char(key)}")
+      if is_behind { expect saved_standing() == saved }
+      if saved.1 and key != 'c' { expect saved_standing().1 }
+      if not playing_keys.has(key) { continue }
+
+      after = games[window]
+      is_announcing = after.game.room.is_won() or after.game.room.is_dog_awake()
+      expect standing(after.game) == saved_standing()
+      expect screen.contains(caught_up) == (is_behind and not is_announcing)
+      if is_behind {
+        expect after.cursor == before.cursor
+        expect after.slots == before.slots and after.chosen_slot == before.chosen_slot
+      }
+    }
   }
 }
