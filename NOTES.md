@@ -15,7 +15,7 @@
 6. Every room can be won with the pieces that I'm given, and none without moving the dog.
 7. If I keep following the hints, from any position, even a restored one, I win.
 8. Leaving a room or quitting, and then coming back, changes nothing about the room, its undo or its
-   mark of help.
+   mark of help, unless another game has played there.
 9. No save, whatever is in it, gives a position that legal moves couldn't reach. A rotation
    that took a turn before there were corrections is still that turn.
 10. A room's stars never fall and its best never rises, and play improves them only by a win that
@@ -23,6 +23,8 @@
 11. A correction never adds a turn, and leaves only what that one turn could have left in the first
     place.
 12. One undo after any number of corrections gives the room as it was before that turn.
+13. While saving works, no game replaces a turn or a mark of help that it hasn't shown me.
+14. While saving works, a helped attempt stays helped until a clearing, in every game.
 
 ## Other rules that a player would notice
 - A red patch is a free square whose light adds up to exactly red, so white, yellow and magenta
@@ -57,11 +59,15 @@
 - `n`, `p` and `q` don't ask first.
 - At 0 turns, `c` is a clearing that can be undone if it removes the mark of help, and otherwise
   does nothing. A win that undo brings back is described by the mark as it then stands.
-- A game picks up what another has saved when it enters a room or opens the list. The position on
-  its screen never changes by itself.
-- When two games play one room, only a turn, a correction, an undo or a clearing changes its
-  position. So `h` in a game that has fallen behind can't wipe out the other's turns.
-- The room that I was last in is where any game last started, went, played or quit.
+- A game picks up what another has saved when it enters a room, opens the list or gets a key that
+  plays. The position on its screen never changes by itself.
+- Another game's turn that it then undid, or its hint in an attempt that's already helped, doesn't
+  hold up my next key. A win or a woken dog is announced in place of "Another game has played here".
+- While saving fails, only a turn, a correction, an undo or a clearing makes a position the later
+  one. So `h` in a game that has fallen behind can't wipe out the other's turns.
+- On a full disk, a game that has nothing to save may still see another's turns, and shows them.
+- The room that I was last in is where any game last started, went, played or quit. A key that's
+  refused, or only shows another game's play, doesn't count.
 - A save that failed is tried again at each change, every second, and on quitting. Quitting waits
   for any other game that's in the middle of a save.
 - Damage to the save is found at the start. But if it's intact and holds moves that a room doesn't

@@ -105,9 +105,25 @@ pub fn App.turn_held_piece(edit self) {
   @slots[@chosen_slot] = @held_piece().turned()
 }
 
-// A move takes one turn, or else it changes nothing but the notice.
+const caught_up_notice = "Another game has played here. This is the room as it now stands."
+
+// The key played nothing, and either showed the room as another game left it, or found damage.
+spec fn App.was_held_back(self, earlier: App) -> Bool {
+  (@cursor, @slots, @chosen_slot) == (earlier.cursor, earlier.slots, earlier.chosen_slot)
+    and if @has_found_damage {
+      @game == earlier.game
+    } else {
+      @notice == caught_up_notice
+        and @save.is_working()
+        and @progress.agrees_with(@game)
+        and not @progress.agrees_with(earlier.game)
+    }
+}
+
+// A move takes one turn, or else it changes nothing but the notice and what's known of the save.
 spec fn App.took_turn_or_kept(self, earlier: App) -> Bool {
-  @game.turns == earlier.game.turns + 1 or identical(self, App { ..earlier, notice: @notice })
+  @game.turns == earlier.game.turns + 1
+    or identical(self, App { ..earlier, notice: @notice, progress: @progress, save: @save })
 }
 
 // The last turn has been taken again, with the piece on the cursor's square turned another way.
@@ -121,64 +137,96 @@ spec fn App.corrected(self, earlier: App) -> Bool {
 
 // Puts the held piece down, or turns it if it's there already.
 pub fn App.put(edit self) {
-  claim @took_turn_or_kept(old self) or @corrected(old self)
+  claim @took_turn_or_kept(old self) or @corrected(old self) or @was_held_back(old self)
 
   // An allowed put is played as it is, so a hint only has to ready the cursor and the piece.
   spec readied = Move.put(old @cursor, (old self).held_piece())
-  claim if (old @game).room.allows(readied) { @game.scene() == (old @game).scene().after(readied) }
+  claim if (old @game).room.allows(readied) and not @was_held_back(old self) {
+    @game.scene() == (old @game).scene().after(readied)
+  }
 
   held = @held_piece()
   piece = if @game.room.tiles.at(@cursor) == :piece(held) { held.turned() } else { held }
-  move: Move = :put(@cursor, piece)
-  if @game.room.refusal(move) is none { @slots[@chosen_slot] = piece }
-  @play(move)
+  if @play(:put(@cursor, piece)) { @slots[@chosen_slot] = piece }
 }
 
 pub fn App.lift(edit self) {
-  claim @took_turn_or_kept(old self)
+  claim @took_turn_or_kept(old self) or @was_held_back(old self)
 
-  @play(:lift(@cursor))
+  _ = @play(:lift(@cursor))
 }
 
 pub fn App.wait(edit self) {
-  claim @took_turn_or_kept(old self)
+  claim @took_turn_or_kept(old self) or @was_held_back(old self)
 
-  @play(:wait)
+  _ = @play(:wait)
 }
 
-fn App.play(edit self, move: Move) {
-  is_correction = @game.scene().is_correction(move)
-  @game.play(move) catch refusal {
+// Returns whether the move was played.
+fn App.play(edit self, move: Move) -> Bool {
+  var next = copy @game
+  next.play(move) catch refusal {
     @notice = refusal.message
-    return
+    _ = @commit(next, :nothing)
+    return false
   }
 
-  @notice = if is_correction { "Rotated. That took no turn." } else { "" }
-  @keep(:position)
+  @notice = if @game.scene().is_correction(move) { "Rotated. That took no turn." } else { "" }
+  @commit(next, :position)
 }
 
 pub fn App.undo(edit self) {
-  @notice.clear()
-  if @game.undo() { @keep(:position) } else { @notice = "There's nothing to undo." }
+  var next = copy @game
+  is_undone = next.undo()
+  @notice = if is_undone { "" } else { "There's nothing to undo." }
+  _ = @commit(next, if is_undone { :position } else { :nothing })
 }
 
 pub fn App.restart(edit self) {
+  var next = copy @game
+  is_cleared = next.restart()
   @notice.clear()
-  if @game.restart() { @keep(:position) }
+  _ = @commit(next, if is_cleared { :position } else { :nothing })
 }
 
-// The change is made to the room as it's saved, since another game may have been there meanwhile.
-fn App.keep(edit self, change: Change) {
-  if @has_found_damage { return }
+// Every key that plays ends here, even a refused one. This saves `next` and makes it the game. But
+// if another game has left the room other than as it's shown, it shows that and returns false.
+fn App.commit(edit self, take next: Game, change: Change) -> Bool {
+  if @has_found_damage { return false }
   now = Clock.now()
-  @save.sync(edit @progress, (edit merged) => merged.record(@game, change, now))
-  @progress.record(@game, change, now)
+
+  // Looking and saving are one step, so that no other game's turn can come between them.
+  @save.sync(edit @progress, (edit merged) => {
+    if merged.agrees_with(@game) { merged.record(next, change, now) }
+  })
+
+  if @save.is_working() and not @progress.agrees_with(@game) {
+    @catch_up()
+    return false
+  }
+
+  @progress.record(next, change, now)
+  @game = next
+  true
+}
+
+fn App.catch_up(edit self) {
+  history = @progress.entry(@game.puzzle.number).position.history
+  restored = Game.restore(@game.puzzle, history) else {
+    @has_found_damage = true
+    return
+  }
+
+  @game = restored
+  @notice = caught_up_notice
 }
 
 // Readies the cursor and the held piece too, so that one key takes the advice.
 pub fn App.show_hint(edit self) {
-  hint = @game.hint() else return
-  @keep(:hint)
+  var next = copy @game
+  given = next.hint()
+  if not @commit(next, if given is none { :nothing } else { :hint }) { return }
+  hint = given else return
   advice: Text = match hint {
     :play(:put(square, piece)) => {
       @cursor = square

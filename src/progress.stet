@@ -46,11 +46,18 @@ pub fn Progress.visit(edit self, number: RoomNumber, now: Moment) {
   @last_visit = Visit { number, at: @last_visit.map(last => time_after(last.at, now)) else now }
 }
 
+// Whether the room stands as it does in this game: the same position, undo and mark of help.
+pub fn Progress.agrees_with(self, game: Game) -> Bool {
+  kept = @entry(game.puzzle.number).position.history
+  kept.steps == game.history().steps and kept.is_helped == game.is_helped
+}
+
 // What a key has done to a game.
-pub type Change = position | hint
+pub type Change = nothing | position | hint
 
 pub fn Progress.record(edit self, game: Game, change: Change, now: Moment) {
   match change {
+    :nothing => return
     :position => @keep(game, now)
     :hint => @keep_hint(game)
   }
@@ -80,7 +87,7 @@ pub fn Progress.keep(edit self, game: Game, now: Moment) {
   }
 }
 
-// A hint moves nothing, so it doesn't displace what another game has played there since.
+// A hint moves nothing, so it doesn't displace what another game played there while saving failed.
 pub fn Progress.keep_hint(edit self, game: Game) {
   claim @entry(game.puzzle.number).score == (old self).entry(game.puzzle.number).score
   claim every other: RoomNumber {

@@ -60,5 +60,6 @@ test "a hint doesn't displace the turns that another game has taken since" {
 // No game could have left room 3 like this, since there's nothing there to lift.
 pub fn with_impossible_room() -> Progress {
   history = Frozen.of(History { steps: [:turn(:lift(pictures.square("A1")))] })
-  Progress { entries: Map.of_pairs([(3, Entry { position: Position { history } })]) }
+  position = Position { history, changed_at: Moment.from_seconds(1) }
+  Progress { entries: Map.of_pairs([(3, Entry { position })]) }
 }

@@ -108,7 +108,7 @@ test "two games that are killed have kept each other's rooms and scores" with sc
   on_machine(() => {
     (first, second) = (launch("--room 2"), launch("--room 2"))
     _ = press(first, view.short_way + "nz")
-    _ = press(second, "zpzz")
+    _ = press(second, "zczpzz")
     for game in [first, second] {
       _ = press(game, "d")
       game.signal(:kill)
@@ -124,7 +124,7 @@ test "a game that only looks on overwrites nothing, and picks up the other's pla
   on_machine(() => {
     (player, onlooker) = (launch("--room 2"), launch("--room 2"))
     _ = press(player, view.short_way)
-    expect press(onlooker, "cuxhl").contains("Total: 3 stars")
+    expect press(onlooker, each("", "c", "u", "x", "h") + "l").contains("Total: 3 stars")
     _ = press(player, "pz")
     expect press(onlooker, "w\r").contains("1 turn  Room 1")
     expect quit(onlooker) == 0 and play("n").contains("4 turns  Room 2")
@@ -154,6 +154,16 @@ test "it shows the other game's mark of help too, and its win" with scenarios {
     expect shows(won, ["Helped  5 turns", "earned 1 star."]) and not won.contains(caught_up)
     cleared = press(first, "c")
     expect cleared.contains("0 turns") and not cleared.contains("Helped")
+  })
+}
+
+test "a dog that the other game woke is announced instead" with scenarios {
+  on_machine(() => {
+    (first, second) = (launch("--room 2"), launch("--room 2"))
+    _ = press(first, "3\rzwwww1r\r")
+    screen = press(second, each("u", "h", " ", "\x7f", "."))
+    expect shows(screen, ["3 turns", "The light woke the dog!"]) and not screen.contains(caught_up)
+    expect press(second, "u").contains("2 turns")
   })
 }
 
@@ -227,6 +237,16 @@ test "so is one with a move that isn't allowed, once its room is entered" with s
   })
 }
 
+test "or once a key finds that move in the room that's open" with scenarios {
+  on_machine(() => {
+    game = launch("--room 3")
+    write_file(save_file, save.forged())
+    game.type_text("zz")
+    expect game.wait_for_exit(5s) == 1 and game.terminal_output().contains(save_file)
+    expect run_command("--room 3").stderr.contains("is damaged")
+  })
+}
+
 test "damage during play is left alone too, and named on quitting" with scenarios {
   on_machine(() => {
     game = launch("--room 2")
@@ -275,6 +295,30 @@ test "a save that comes late doesn't replace a later position" with scenarios {
     expect quit(second) == 0 and quit(first) == 0
     screen = play("")
     expect screen.contains("1 turn  Room 2") and screen.contains("★★★  Par 5  Best 4")
+  })
+}
+
+test "while saving fails, a game that's behind plays on, and its position is kept" with scenarios {
+  on_machine(() => {
+    (first, second) = (launch("--room 2"), launch("--room 2"))
+    _ = press(first, "zzz")
+    _ = press(second, each("", "ll"))
+    set_disk_fault(:error)
+    expect shows(press(second, "z"), ["1 turn ", warning])
+    set_disk_fault(:ok)
+    expect press(second, "z").contains("2 turns")
+    expect shows(press(first, "z"), ["2 turns", caught_up])
+  })
+}
+
+test "a full disk doesn't stop it being shown the room, which needs nothing saved" with scenarios {
+  on_machine(() => {
+    (first, second) = (launch("--room 2"), launch("--room 2"))
+    _ = press(first, "zzz")
+    set_disk_fault(:full)
+    screen = press(second, "z")
+    expect shows(screen, ["3 turns", caught_up]) and not screen.contains(warning)
+    expect shows(press(second, "z"), ["4 turns", warning])
   })
 }
 
