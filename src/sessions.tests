@@ -7,7 +7,7 @@ import server/scenarios {
 }
 import ./main
 import ./save
-import ./view { caught_up, shows }
+import ./view { blocking, caught_up, line_under_board, shows }
 
 const save_file = "/state/sunbeams/save"
 const warning = "Nothing is being saved!"
@@ -101,6 +101,23 @@ test "a woken dog is kept, and h doesn't count there" with scenarios {
       and screen.contains("2 turns")
       and not screen.contains("Helped")
     expect play("uu" + view.usual_way).contains("★★★  Par 5  Best 5")
+  })
+}
+
+test "a dog that blocks the window is announced, until that's undone" with scenarios {
+  on_machine(() => {
+    onto_window = "www3\rss2\rwwxs1\rsxwd2rrr\rsa3\rzz"
+    game = launch("--room 2")
+    for (keys, words) in [(onto_window, "9 turns"), ("s", "C8: the dog"), ("z", "10 turns")] {
+      screen = press(game, keys)
+      expect shows(screen, [words, "Asleep"]) and not screen.contains("Helped")
+      expect line_under_board(screen) == blocking
+    }
+
+    expect quit(game) == 0 and line_under_board(play("")) == blocking
+    screen = play("uua")
+    expect shows(screen, ["8 turns", "B8: the dog", "Next: east to C8"])
+    expect line_under_board(screen) == ""
   })
 }
 

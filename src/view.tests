@@ -459,3 +459,7 @@ test "there's nothing to correct after a clearing, until that's undone" {
   expect shows(screen, ["1 turn ", "green east"]) and not screen.contains(rotated)
   expect shows(render(edit app, "uur\r"), [rotated, "1 turn ", "green south"])
 }
+
+pub const blocking = "The dog is blocking the window for good. Press u to undo, or c to clear."
+
+pub fn line_under_board(screen: Str) -> Text { screen.lines()[21].trim() }
