@@ -130,3 +130,9 @@ test "a hint corrects a piece that's turned the wrong way, on the way or to fini
   expect take_hint(edit app) == "Hint: put a prism pointing west on A6, to finish. Press Enter."
   expect app.game.room.is_won() and app.game.turns == 5
 }
+
+pub fn after_moves(number: RoomNumber, moves: [Move]) -> App {
+  var app = App(number)
+  for move in moves { expect app.play(move) }
+  app
+}

@@ -3,6 +3,7 @@ import random
 import ./cells { Cells }
 import ./floor
 import ./pictures { square }
+import ./room { Move }
 
 fn frame_after(edit app: App, keys: Str, size: (Int, Int) = (80, 24)) -> Frame {
   var session = ui.Session.new(size)
@@ -463,3 +464,65 @@ test "there's nothing to correct after a clearing, until that's undone" {
 pub const blocking = "The dog is blocking the window for good. Press u to undo, or c to clear."
 
 pub fn line_under_board(screen: Str) -> Text { screen.lines()[21].trim() }
+
+fn put(name: Str, piece: floor.Piece) -> Move { :put(square(name), piece) }
+
+fn lift(name: Str) -> Move { :lift(square(name)) }
+
+// Random play hardly ever gets the dog there, so these were found by a search.
+fn with_dog_at_window(is_on_north_wall: Bool) -> App {
+  (rising, falling) = (floor.Piece.mirror(:rising), floor.Piece.mirror(:falling))
+  if is_on_north_wall {
+    return app.after_moves(40, [
+      :wait,
+      put("G4", :prism(:north)),
+      :wait,
+      put("I4", rising),
+      put("F4", falling),
+      put("I3", falling),
+      put("F1", falling),
+      lift("F1"),
+      :wait,
+      put("F2", rising),
+      put("C3", falling),
+    ])
+  }
+
+  app.after_moves(2, [
+    put("C7", :filter(:red)),
+    put("C5", falling),
+    put("C7", :prism(:north)),
+    lift("C5"),
+    lift("C7"),
+    put("C8", :prism(:north)),
+    :wait,
+    lift("C8"),
+    put("C7", :prism(:south)),
+    lift("C7"),
+  ])
+}
+
+// Some of these come back from another page or room, and some do nothing at all.
+const any_keys: List<Str> = [
+  "w", "a", "s", "\t", "r", "\r", "x", "z", "z", "h", "h", "u", "cu", "ll", "? ", "pn", "k", "\x1b",
+]
+
+test "the line says that the window is blocked just when it is, if the last key said nothing" (
+  is_on_north_wall: Bool,
+  choices: List<u8>,
+) {
+  set_time_limit(120s)
+  var playing = with_dog_at_window(is_on_north_wall)
+  for keys in ["d"] + choices.map(choice => any_keys[choice % any_keys.size]) {
+    before = copy playing.game
+    said = line_under_board(render(edit playing, keys))
+    now = playing.game.room
+    is_blocked = now.sleeper.square == now.sunbeam.square and not now.is_dog_awake()
+
+    // A put or a lift that takes no turn says why.
+    has_message = keys == "h" or (keys is "\r" | "x" and playing.game.turns == before.turns)
+    expect (said == blocking) == (is_blocked and not has_message)
+    if is_blocked and keys == "h" { expect said.starts_with("Hint:") }
+    if keys != "h" { expect playing.game.is_helped == before.is_helped }
+  }
+}
