@@ -33,6 +33,8 @@
   light. So you can't put a piece on the square that it's about to step on.
 - When the dog wakes, play stops until you undo or clear the room. The screen says so, in place of
   a hint.
+- While the dog blocks the window, a message hides that warning only until my next key, even one
+  that does nothing. Elsewhere such a key leaves the message up.
 - Each of red, green and blue leaves a prism by its own side, whichever side it came in by. So a
   prism also splits mixtures, and can close a loop.
 - Ornaments are glass, and don't stop light.

@@ -88,6 +88,8 @@ pub fn App.open_list(edit self) {
 
 pub fn App.held_piece(self) -> Piece { @slots[@chosen_slot] }
 
+pub fn App.clear_notice(edit self) { @notice.clear() }
+
 pub fn App.move_cursor(edit self, heading: Heading) {
   @notice.clear()
   if @cursor.neighbor(heading) is some(next) { @cursor = next }

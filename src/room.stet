@@ -306,3 +306,25 @@ pub proof fn stays_blocked_until_dog_moves(room: Room, move: Move) {
   require room.is_blocked_by_dog() and room.next_step is none
   claim if room.after(move) returns next { next.is_blocked_by_dog() }
 }
+
+// The dog is asleep on the square where the sunbeam comes in.
+pub fn Room.is_window_blocked(self) -> Bool {
+  @sleeper.square == @sunbeam.square and not @is_dog_awake()
+}
+
+// No light gets past the dog, so nothing can draw it away or wake it.
+pub proof fn window_stays_blocked(room: Room, move: Move) {
+  require room.is_window_blocked()
+  claim if room.after(move) returns next { next.is_window_blocked() }
+
+  light_stops_at_window(room)
+  prove not dog.is_warmth_within(room.tiles, room.beams, room.sleeper.square, 0)
+  prove room.next_step is none
+  if room.after(move) returns next { light_stops_at_window(next) }
+}
+
+proof fn light_stops_at_window(room: Room) {
+  require room.sleeper.square == room.sunbeam.square
+  claim every primary: Primary { room.beams.path(primary) == [room.sunbeam] }
+  claim every square: Square { room.beams.color_at(square) != :red }
+}

@@ -99,6 +99,12 @@ fn handle_list_keys(edit app: App) {
 }
 
 fn handle_game_keys(edit app: App) {
+  // A notice hides the warning of a blocked window only until the next key, whichever that is.
+  ui.intercept_keys(event => {
+    if event is :key(_, _) and app.game.room.is_window_blocked() { app.clear_notice() }
+    false
+  })
+
   for heading in Heading.all {
     (arrow, letter) = cursor_keys(heading)
     if ui.is_pressed(arrow) or ui.is_pressed(letter) { app.move_cursor(heading) }
@@ -177,6 +183,8 @@ fn message(app: App) -> Line {
       " Every ornament glows! This win earned {stars}. Press n for the next room. ",
       palette.triumph,
     )
+  } else if app.game.room.is_window_blocked() and app.notice.is_empty() {
+    line("The dog is blocking the window for good. Press u to undo, or c to clear.", palette.title)
   } else {
     line(app.notice, palette.title)
   }

@@ -509,7 +509,7 @@ const any_keys: List<Str> = [
 
 test "the line says that the window is blocked just when it is, if the last key said nothing" (
   is_on_north_wall: Bool,
-  choices: List<u8>,
+  choices: [u8; 6],
 ) {
   set_time_limit(120s)
   var playing = with_dog_at_window(is_on_north_wall)
