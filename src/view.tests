@@ -58,6 +58,13 @@ test "a piece goes back by lifting, undoing or starting again" {
   expect tile_after("d\r" + each("x", "\x7f", "\x1b[3~", "u", "zzc"), "B5") == :empty
 }
 
+test "Backspace lifts a piece and erases a digit, when it's sent as Ctrl-H too" {
+  var playing = App.new(2)
+  screen = render(edit playing, "3\r\x08")
+  expect shows(screen, ["C8: the floor", "2 turns"]) and not screen.contains("Helped")
+  expect render(edit playing, "l12\x08\r").contains("0 turns  Room 1\n")
+}
+
 test "only putting, lifting and waiting take a turn" {
   expect app_after("d2r1\t\rxz.").game.turns == 4
 }
