@@ -65,6 +65,16 @@ test "Backspace lifts a piece and erases a digit, when it's sent as Ctrl-H too" 
   expect render(edit playing, "l12\x08\r").contains("0 turns  Room 1\n")
 }
 
+test "on every page, Backspace does the same however it's sent" (choices: [u8; 8]) {
+  set_time_limit(120s)
+  some_keys = "\x7f\x7f\x7f\r\rd2hl?"
+  var by_del = App.new(1), by_ctrl_h = copy by_del
+  for choice in choices {
+    key = "{Char(some_keys[choice % some_keys.size])}"
+    expect render(edit by_del, key) == render(edit by_ctrl_h, key.replace("\x7f", "\x08"))
+  }
+}
+
 test "only putting, lifting and waiting take a turn" {
   expect app_after("d2r1\t\rxz.").game.turns == 4
 }
