@@ -77,4 +77,5 @@
 - Damage that appears during play counts as a save that fails, so the file is left alone and play
   goes on under the warning. If it's still damaged when I quit, the game names it and exits with 1.
 - In the list, `w` and `s` choose too, and `q` quits. Choosing, or a refusal, drops what was typed.
+- Ctrl-H is Backspace on every page, so it closes the rules, which no other key with Ctrl does.
 - While the window is smaller than 80×24, no key plays.

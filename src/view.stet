@@ -70,10 +70,23 @@ pub fn show(edit app: App) {
   })
 }
 
+// Some terminals send Backspace as Ctrl-H.
+fn key_of(event: tui.Event) -> (tui.Key, tui.Mods)? {
+  match event {
+    :key(:char('h'), :ctrl) => (:backspace, :plain)
+    :key(key, mods) => (key, mods)
+    else => none
+  }
+}
+
+fn is_backspace_pressed() -> Bool {
+  ui.is_pressed(:backspace) or ui.is_pressed(:char('h'), mods: :ctrl)
+}
+
 // Keys with Ctrl are left alone, so that Ctrl-C and Ctrl-Z still work.
 fn handle_guide_keys(edit app: App) {
   ui.intercept_keys(event => {
-    :key(key, mods) = event else return false
+    (key, mods) = key_of(event) else return false
     if mods.has_ctrl or (key == :char('q') and mods == :plain) { return false }
     app.is_reading_guide = false
     true
@@ -82,7 +95,7 @@ fn handle_guide_keys(edit app: App) {
 
 fn handle_list_keys(edit app: App) {
   ui.on_event(event => {
-    :key(key, :plain) = event else return false
+    some((key, :plain)) = key_of(event) else return false
     edit list = app.list else return false
     match key {
       :up | :char('w') => list.move_choice(-1)
@@ -117,7 +130,7 @@ fn handle_game_keys(edit app: App) {
   if ui.is_pressed(:tab) { app.choose_next() }
   if ui.is_pressed(:char('r')) { app.turn_held_piece() }
   if ui.is_pressed(:enter) or ui.is_pressed(:char(' ')) { app.put() }
-  if ui.is_pressed(:char('x')) or ui.is_pressed(:backspace) or ui.is_pressed(:delete) { app.lift() }
+  if ui.is_pressed(:char('x')) or is_backspace_pressed() or ui.is_pressed(:delete) { app.lift() }
   if ui.is_pressed(:char('z')) or ui.is_pressed(:char('.')) { app.wait() }
   if ui.is_pressed(:char('h')) { app.show_hint() }
   if ui.is_pressed(:char('u')) { app.undo() }

@@ -151,8 +151,8 @@ test "the rules explain corrections, and fit the window" {
   expect screen.contains("Press any key to play.")
 }
 
-test "Shift-Tab closes the rules, like any other key" {
-  expect screen_after("?\x1b[Z") == screen_after("")
+test "Shift-Tab and Backspace close the rules, like any other key" {
+  expect screen_after("?" + each("\x1b[Z", "\x7f", "\x08")) == screen_after("")
 }
 
 test "every key closes the rules, except q and those with Ctrl" (key: tui.Key, mods: tui.Mods) {
@@ -160,7 +160,8 @@ test "every key closes the rules, except q and those with Ctrl" (key: tui.Key, m
   session.send_keys("?")
   session.send_event(:key(key, mods))
   _ = session.render((edit provider) => with ui.View = edit provider { show(edit app) })
-  expect app.is_reading_guide == (mods.has_ctrl or (key, mods) is (:char('q'), :plain))
+  is_ctrl_key = mods.has_ctrl and (key, mods) is not (:char('h'), :ctrl)  // That's Backspace.
+  expect app.is_reading_guide == (is_ctrl_key or (key, mods) is (:char('q'), :plain))
   expect app.game.turns == 0
 }
 
