@@ -220,10 +220,9 @@ fn prism_on(name: Str, tip: grid.Heading) -> Move { :put(pictures.square(name), 
 
 fn mirror_on(name: Str, slant: floor.Slant) -> Move { :put(pictures.square(name), :mirror(slant)) }
 
-test "a save that was following such a plan opens at any point in it, and its hints win" {
-  set_time_limit(120s)
-  made = Puzzle(413)
-  old_plan: List<Move> = [
+// What the hints did in room 413 before there were corrections.
+pub fn old_plan_for_413() -> List<Move> {
+  [
     prism_on("F6", :north),
     :wait,
     :wait,
@@ -236,6 +235,12 @@ test "a save that was following such a plan opens at any point in it, and its hi
     mirror_on("A7", :falling),
     mirror_on("K7", :rising),
   ]
+}
+
+test "a save that was following such a plan opens at any point in it, and its hints win" {
+  set_time_limit(120s)
+  made = Puzzle(413)
+  old_plan = old_plan_for_413()
   for done in 0..=old_plan.size {
     steps = old_plan[..done].map(move => Step.turn(move))
     history = History { steps, is_helped: true, plan: copy old_plan[done..] }

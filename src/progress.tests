@@ -63,3 +63,12 @@ pub fn with_impossible_room() -> Progress {
   position = Position { history, changed_at: Moment.from_seconds(1) }
   Progress { entries: Map.of_pairs([(3, Entry { position })]) }
 }
+
+// Room 413 won in 12 turns, as it was kept before there were corrections, when its par was 11.
+pub fn with_old_win(is_cleared: Bool) -> Progress {
+  var steps = [game.Step.turn(:wait)] + game.old_plan_for_413().map(move => game.Step.turn(move))
+  if is_cleared { steps.push(:clearing(false)) }
+  position = Position { history: Frozen.of(History { steps }), changed_at: Moment.from_seconds(1) }
+  entry = Entry { position, has_had_turn: true, score: Score { stars: 2, best: 12 } }
+  Progress { entries: Map.of_pairs([(413, entry)]) }
+}

@@ -30,3 +30,5 @@ test "a save reads back, but not if it's cut short, added to or changed in any b
 pub fn forged() -> List<u8> { encode(progress.with_impossible_room()) }
 
 pub fn in_folder(take folder: Path) -> Save { Save { folder } }
+
+pub fn with_old_win(is_cleared: Bool) -> List<u8> { encode(progress.with_old_win(is_cleared)) }

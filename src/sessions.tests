@@ -121,6 +121,32 @@ test "a dog that blocks the window is announced, until that's undone" with scena
   })
 }
 
+test "a best that's within today's par has three stars on entering, and keeps them" with scenarios {
+  set_time_limit(120s)
+  on_machine(() => {
+    (is_cleared, turns) = each((false, "12 turns"), (true, " 0 turns"))
+    write_file(save_file, save.with_old_win(is_cleared))
+    (arguments, keys) = each(("--room 413", ""), ("--room 1", "l413\r"))
+    game = launch(arguments)
+    screen = press(game, keys)
+    expect shows(screen, [turns, "★★★  Par 12  Best 12"])
+    expect screen.contains("This win earned 3 stars.") == not is_cleared
+    game.signal(:kill)
+    expect play("l", "--room 1").contains("Total: 3 stars")
+  })
+}
+
+test "so has one that an older game saves while the room is open" with scenarios {
+  set_time_limit(120s)
+  on_machine(() => {
+    game = launch("--room 413")
+    write_file(save_file, save.with_old_win(each(false, true)))
+    expect press(game, each("z", "ll")).contains("★★★  Par 12  Best 12")
+    game.signal(:kill)
+    expect play("l", "--room 1").contains("Total: 3 stars")
+  })
+}
+
 test "two games that are killed have kept each other's rooms and scores" with scenarios {
   on_machine(() => {
     (first, second) = (launch("--room 2"), launch("--room 2"))
