@@ -24,6 +24,8 @@ pub type App {
   // The list of rooms, while it's open.
   pub list: RoomList? = none,
 }
+  // The room on the screen never has fewer stars than its win, or its best, earns.
+  claim @progress.entry(@game.puzzle.number).score.has_stars_due(@game)
 
 pub fn App.new(
   number: RoomNumber,

@@ -26,6 +26,14 @@ pub spec fn Score.is_no_worse_than(self, other: Score) -> Bool {
   @stars >= other.stars and if other.best is some(theirs) { @best is some(own) and own <= theirs }
 }
 
+// It has the stars that this game's win earns, and those that its own best earns by today's par.
+pub spec fn Score.has_stars_due(self, game: Game) -> Bool {
+  @stars >= earned(game).stars
+    and if @best is some(turns) {
+      @stars >= if turns <= game.puzzle.solution.size { 3 } else { 2 }
+    }
+}
+
 // It has lost nothing of either, and has nothing that neither had.
 pub spec fn Score.is_best_of(self, a: Score, b: Score) -> Bool {
   @is_no_worse_than(a)
