@@ -1,10 +1,7 @@
 # Notes
 
 ## Open questions about the spec
-- **May par change, where the hints used to rotate a piece on the turn after putting it down?** It
-  does, since that's now a correction and par is how many turns the hints take. Of the first 10,000
-  rooms, 25 have other hints, from room 230 on, and 15 of those a higher par, from room 413 on. The
-  rooms themselves, and their kept stars, are as they were.
+None.
 
 ## Rules that must always hold
 1. An ornament lights only when exactly its colors reach it: none missing, and none extra.
@@ -19,12 +16,13 @@
 9. No save, whatever is in it, gives a position that legal moves couldn't reach. A rotation
    that took a turn before there were corrections is still that turn.
 10. A room's stars never fall and its best never rises, and play improves them only by a win that
-    earned it.
+    earned it. Par is what today's hints take, so it may rise, and kept stars still never fall.
 11. A correction never adds a turn, and leaves only what that one turn could have left in the first
     place.
 12. One undo after any number of corrections gives the room as it was before that turn.
 13. While saving works, no game replaces a turn or a mark of help that it hasn't shown me.
 14. While saving works, a helped attempt stays helped until a clearing, in every game.
+15. The room on my screen never has fewer stars than its win, or its best, earns.
 
 ## Other rules that a player would notice
 - A red patch is a free square whose light adds up to exactly red, so white, yellow and magenta

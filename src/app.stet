@@ -32,7 +32,8 @@ pub fn App.new(
   take progress: Progress = Progress(),
   take save: Save = Save.nowhere(),
 ) -> App {
-  game = Game.restore(Puzzle(number), progress.entry(number).position.history) else fail Damaged {}
+  game = progress.restore(Puzzle(number)) else fail Damaged {}
+  progress.award(game)
   var kinds = game.puzzle.start.tray.sorted_by(tray_order)
   kinds.dedup()
   App {
@@ -78,9 +79,9 @@ pub fn App.save_visit(edit self, is_last: Bool = false) {
 }
 
 pub fn App.sync(edit self, is_last: Bool = false) {
-  if not @has_found_damage {
-    @save.sync(edit @progress, (edit _merged) => {}, is_last)
-  }
+  if @has_found_damage { return }
+  @save.sync(edit @progress, (edit merged) => merged.award(@game), is_last)
+  @progress.award(@game)
 }
 
 pub fn App.open_list(edit self) {
@@ -202,27 +203,21 @@ fn App.commit(edit self, take next: Game, change: Change) -> Bool {
   // Looking and saving are one step, so that no other game's turn can come between them.
   @save.sync(edit @progress, (edit merged) => {
     if merged.agrees_with(@game) { merged.record(next, change, now) }
+    merged.award(@game)
   })
 
-  if @save.is_working() and not @progress.agrees_with(@game) {
-    @catch_up()
-    return false
-  }
-
-  @progress.record(next, change, now)
-  @game = next
-  true
-}
-
-fn App.catch_up(edit self) {
-  history = @progress.entry(@game.puzzle.number).position.history
-  restored = Game.restore(@game.puzzle, history) else {
+  is_behind = @save.is_working() and not @progress.agrees_with(@game)
+  if not is_behind {
+    @progress.record(next, change, now)
+    @game = next
+  } else if @progress.restore(@game.puzzle) is some(saved) {
+    (@game, @notice) = (saved, caught_up_notice)
+  } else {
     @has_found_damage = true
-    return
   }
 
-  @game = restored
-  @notice = caught_up_notice
+  @progress.award(@game)
+  not is_behind
 }
 
 // Readies the cursor and the held piece too, so that one key takes the advice.

@@ -1,7 +1,7 @@
 // What's remembered of each room, and how two games' memories are put together.
 import bytes { Bytes }
 import ./game { Game, History }
-import ./puzzle { RoomNumber }
+import ./puzzle { Puzzle, RoomNumber }
 import ./score { Score }
 
 // A room that has never been played has the earliest of these.
@@ -44,6 +44,11 @@ fn time_after(previous: Moment, now: Moment) -> Moment { max(now, previous + 1us
 
 pub fn Progress.visit(edit self, number: RoomNumber, now: Moment) {
   @last_visit = Visit { number, at: @last_visit.map(last => time_after(last.at, now)) else now }
+}
+
+// The room as it was left, or none if it holds moves that the rules don't allow.
+pub fn Progress.restore(self, puzzle: Puzzle) -> Game? {
+  Game.restore(puzzle, @entry(puzzle.number).position.history)
 }
 
 // Whether the room stands as it does in this game: the same position, undo and mark of help.
@@ -99,6 +104,19 @@ pub fn Progress.keep_hint(edit self, game: Game) {
   if entry.position.history.steps != history.steps { return }
   entry.position.history = Frozen.of(history)
   @entries[game.puzzle.number] = entry
+}
+
+// Gives this game's room the stars that are due to it by today's par.
+pub fn Progress.award(edit self, game: Game) {
+  spec was = (old self).entry(game.puzzle.number)
+  claim @entry(game.puzzle.number) == Entry { ..was, score: score.reassessed(was.score, game) }
+  claim every other: RoomNumber {
+    if other != game.puzzle.number { @entry(other) == (old self).entry(other) }
+  }
+
+  entry = @entry(game.puzzle.number)
+  due = score.reassessed(entry.score, game)
+  if due != entry.score { @entries[game.puzzle.number] = Entry { ..entry, score: due } }
 }
 
 spec fn Entry.keeps_both(self, a: Entry, b: Entry) -> Bool {

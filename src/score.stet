@@ -18,7 +18,11 @@ pub fn earned(game: Game) -> Score {
 
   if not game.room.is_won() { return Score {} }
   if game.is_helped { return Score { stars: 1 } }
-  Score { stars: if game.turns <= game.puzzle.par() { 3 } else { 2 }, best: game.turns }
+  for_unhelped_win(game.turns, game.puzzle.par())
+}
+
+fn for_unhelped_win(turns: Size, par: Size) -> Score {
+  Score { stars: if turns <= par { 3 } else { 2 }, best: turns }
 }
 
 // The stars haven't fallen, and the best hasn't risen or gone.
@@ -51,6 +55,20 @@ pub fn better(a: Score, b: Score) -> Score {
   }
 
   Score { stars: max(a.stars, b.stars), best }
+}
+
+// A room's par may have risen since its score was kept, so that its best now earns more.
+pub fn reassessed(kept: Score, game: Game) -> Score {
+  spec had = better(kept, earned(game))
+  claim result.has_stars_due(game) and result.is_no_worse_than(had) and result.best == had.best
+  claim if had.has_stars_due(game) { result == had }
+  claim if result.stars == 3 and had.stars < 3 {
+    had.best is some(turns) and turns <= game.puzzle.solution.size
+  }
+
+  score = better(kept, earned(game))
+  turns = score.best else return score
+  better(score, for_unhelped_win(turns, game.puzzle.par()))
 }
 
 expect better(Score { stars: 1 }, Score { stars: 2, best: 6 }) == Score { stars: 2, best: 6 }
