@@ -318,7 +318,6 @@ pub proof fn window_stays_blocked(room: Room, move: Move) {
   claim if room.after(move) returns next { next.is_window_blocked() }
 
   light_stops_at_window(room)
-  prove not dog.is_warmth_within(room.tiles, room.beams, room.sleeper.square, 0)
   prove room.next_step is none
   if room.after(move) returns next { light_stops_at_window(next) }
 }
