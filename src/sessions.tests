@@ -237,6 +237,69 @@ test "a hint's mark is kept, though another game took a turn there and undid it"
   })
 }
 
+test "a game that's behind shows the other's correction, and can correct it again" with scenarios {
+  on_machine(() => {
+    first = launch("--room 2")
+    _ = press(first, "www2\r")
+    second = launch()
+    _ = press(first, "\r")
+    expect shows(press(second, "z"), [caught_up, "1 turn "])
+    expect press(second, "www").contains("green east")
+    screen = press(second, "2rr\r")
+    expect shows(screen, ["Rotated. That took no turn.", "1 turn ", "green south"])
+    expect press(second, "aaww").contains("A3: the dog")
+    expect shows(press(second, "uddss"), ["0 turns", "C5: the floor"])
+  })
+}
+
+test "another game's hint in a helped attempt doesn't hold up the next key" with scenarios {
+  on_machine(() => {
+    first = launch("--room 2")
+    _ = press(first, "hz")
+    second = launch()
+    _ = press(first, "h")
+    screen = press(second, "z")
+    expect screen.contains("Helped  2 turns") and line_under_board(screen) == ""
+  })
+}
+
+test "a window that another game has blocked is announced at the next key" with scenarios {
+  on_machine(() => {
+    (first, second) = (launch("--room 2"), launch("--room 2"))
+    _ = press(first, "www3\rss2\rwwxs1\rsxwd2rrr\rsa3\rzz")
+    screen = press(second, "x")
+    expect screen.contains("9 turns") and line_under_board(screen) == caught_up
+    expect line_under_board(press(second, "k")) == blocking
+  })
+}
+
+test "the game opens where a key last played, and a refused key doesn't count" with scenarios {
+  on_machine(() => {
+    (first, second) = (launch("--room 2"), launch("--room 3"))
+    _ = press(second, "z")
+    (key, said, title) = each(("u", "There's nothing to undo.", "Room 3"), ("z", "", "Room 2"))
+    expect line_under_board(press(first, key)) == said
+    for game in [first, second] { game.signal(:kill) }
+    expect play("").contains(title)
+  })
+}
+
+test "a cleared attempt comes back by undo, from this build's save or an earlier's" with scenarios {
+  on_machine(() => {
+    if each(false, true) {
+      write_file(save_file, save.from_earlier_build())
+    } else {
+      _ = play("3\rzhc", "--room 2")
+    }
+
+    game = launch()
+    screen = press(game)
+    expect screen.contains("0 turns  Room 2") and not screen.contains("Helped")
+    expect press(game, "u").contains("Helped  2 turns")
+    expect line_under_board(press(game, "h")) == "Hint: lift the piece on C8. Press x."
+  })
+}
+
 test "without XDG_STATE_HOME, it saves under the home folder" with scenarios {
   settings: List<Str> = ["HOME=/home/me", each("LANG=C", "XDG_STATE_HOME=")]
   scenarios.run(main.main, autostart: false, settings: settings, () => {

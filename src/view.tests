@@ -252,6 +252,13 @@ test "a hint is taken down as soon as its key would do something else" {
   expect not screen_after("zh" + each("d", "1", "\t", "r", "\r", "z", "u", "c")).contains("Hint:")
 }
 
+test "a key that does nothing leaves a hint up" {
+  var app = App.new(2)
+  expect line_under_board(render(edit app, "hk"))
+    == "Hint: put a red filter on C8, to coax the dog. Press Enter."
+  expect line_under_board(render(edit app, "w")) == ""
+}
+
 test "no mark has the color of what's behind it" {
   var app = App.new(2)
   for runs in frame_after(edit app, each("?", "h\r", "3\rzwwww1r\r")).runs() {
@@ -373,6 +380,12 @@ test "up and down choose a room, as far as the ends, or it can be typed and corr
 test "the list shows what's typed, and Esc or l goes back to the game as it was" {
   expect screen_after("l17\x7f2").contains("Go to room: 12")
   expect screen_after("d2\rls5" + each("\x1b", "l")) == screen_after("d2\r")
+}
+
+test "a number with a comma is refused, and Enter then closes the list in the same room" {
+  var app = App.new(2)
+  expect render(edit app, "l1,000\r").contains("There's no room with that number.")
+  expect render(edit app, "\r").contains("0 turns  Room 2\n")
 }
 
 test "no key in the list plays, and q quits" (key: tui.Key, mods: tui.Mods) {
