@@ -2,7 +2,7 @@
 import ./floor { Kind, Piece, Placement }
 import ./game { Game }
 import ./grid { Heading, Square }
-import ./progress { Change, Progress }
+import ./progress { Change, ChangeKind, Progress }
 import ./puzzle { Puzzle, RoomNumber }
 import ./room { Move }
 import ./room_list { RoomList }
@@ -25,15 +25,14 @@ pub type App {
   pub list: RoomList? = none,
 }
   // The room on the screen never has fewer stars than its win, or its best, earns.
-  claim @progress.entry(@game.puzzle.number).score.has_stars_due(@game)
+  claim @progress.has_stars_due(@game)
 
 pub fn App.new(
   number: RoomNumber,
   take progress: Progress = Progress(),
   take save: Save = Save.nowhere(),
 ) -> App {
-  game = progress.restore(Puzzle(number)) else fail Damaged {}
-  progress.award(game)
+  game = progress.resume(Puzzle(number)) else fail Damaged {}
   var kinds = game.puzzle.start.tray.sorted_by(tray_order)
   kinds.dedup()
   App {
@@ -78,10 +77,9 @@ pub fn App.save_visit(edit self, is_last: Bool = false) {
   @sync(is_last)
 }
 
+// Saves everything, and picks up what other games have saved. The position on the screen stays.
 pub fn App.sync(edit self, is_last: Bool = false) {
-  if @has_found_damage { return }
-  @save.sync(edit @progress, (edit merged) => merged.award(@game), is_last)
-  @progress.award(@game)
+  if not @has_found_damage { _ = @save.sync(edit @progress, @game, is_last: is_last) }
 }
 
 pub fn App.open_list(edit self) {
@@ -171,61 +169,71 @@ pub fn App.wait(edit self) {
 fn App.play(edit self, move: Move) -> Bool {
   var next = copy @game
   next.play(move) catch refusal {
-    @notice = refusal.message
-    _ = @commit(next, :nothing)
+    @refuse(refusal.message)
     return false
   }
 
-  @notice = if @game.scene().is_correction(move) { "Rotated. That took no turn." } else { "" }
-  @commit(next, :position)
+  is_correction = @game.scene().is_correction(move)
+  if not @commit(:position, next) { return false }
+  if is_correction { @notice = "Rotated. That took no turn." }
+  true
 }
 
 pub fn App.undo(edit self) {
   var next = copy @game
-  is_undone = next.undo()
-  @notice = if is_undone { "" } else { "There's nothing to undo." }
-  _ = @commit(next, if is_undone { :position } else { :nothing })
+  if next.undo() { _ = @commit(:position, next) } else { @refuse("There's nothing to undo.") }
 }
 
 pub fn App.restart(edit self) {
   var next = copy @game
-  is_cleared = next.restart()
-  @notice.clear()
-  _ = @commit(next, if is_cleared { :position } else { :nothing })
+  if next.restart() { _ = @commit(:position, next) } else { @refuse() }
 }
 
-// Every key that plays ends here, even a refused one. This saves `next` and makes it the game. But
-// if another game has left the room other than as it's shown, it shows that and returns false.
-fn App.commit(edit self, take next: Game, change: Change) -> Bool {
+// A key that plays is tried on a copy of the game, and then ends here or in `refuse`. This saves
+// that copy and makes it the game. Returns false if the key was held back instead.
+fn App.commit(edit self, kind: ChangeKind, take next: Game) -> Bool {
+  proved require kind.could_lead(@game, next)
+  claim if result { identical(@game, old next) } else { @was_held_back(old self) }
+
   if @has_found_damage { return false }
-  now = Clock.now()
+  change = Change { kind, game: next, at: Clock.now() }
+  match @save.sync(edit @progress, @game, change) {
+    :saved => {}
+    :failed => @progress.record(change)  // Play goes on, and a later sync saves it.
+    :behind => {
+      @catch_up()
+      return false
+    }
+  }
 
-  // Looking and saving are one step, so that no other game's turn can come between them.
-  @save.sync(edit @progress, (edit merged) => {
-    if merged.agrees_with(@game) { merged.record(next, change, now) }
-    merged.award(@game)
-  })
+  (@game, @notice) = (change.game, "")
+  true
+}
 
-  is_behind = @save.is_working() and not @progress.agrees_with(@game)
-  if not is_behind {
-    @progress.record(next, change, now)
-    @game = next
-  } else if @progress.restore(@game.puzzle) is some(saved) {
+// The key changes nothing. But the reason for that may be out of date, if this game is behind.
+fn App.refuse(edit self, reason: Str = "") {
+  if @has_found_damage { return }
+  if @save.sync(edit @progress, @game) is :behind { @catch_up() } else { @notice = reason }
+}
+
+// Shows the room as another game has left it.
+fn App.catch_up(edit self) {
+  proved require @save.is_working() and not @progress.agrees_with(@game)
+  proved require not @has_found_damage
+  claim @was_held_back(old self)
+
+  if @progress.resume(@game.puzzle) is some(saved) {
     (@game, @notice) = (saved, caught_up_notice)
   } else {
     @has_found_damage = true
   }
-
-  @progress.award(@game)
-  not is_behind
 }
 
 // Readies the cursor and the held piece too, so that one key takes the advice.
 pub fn App.show_hint(edit self) {
   var next = copy @game
-  given = next.hint()
-  if not @commit(next, if given is none { :nothing } else { :hint }) { return }
-  hint = given else return
+  hint = next.hint() else return @refuse()
+  if not @commit(:hint, next) { return }
   advice: Text = match hint {
     :play(:put(square, piece)) => {
       @cursor = square

@@ -39,6 +39,10 @@ pub fn Progress.new() -> Progress { Progress { entries: Map() } }
 // A room that has never been played has a blank one.
 pub fn Progress.entry(self, number: RoomNumber) -> Entry { @entries.get(number) else Entry {} }
 
+pub spec fn Progress.has_stars_due(self, game: Game) -> Bool {
+  @entry(game.puzzle.number).score.has_stars_due(game)
+}
+
 // A change has to count as later than what it replaces, even if the clock has been put back.
 fn time_after(previous: Moment, now: Moment) -> Moment { max(now, previous + 1us) }
 
@@ -47,8 +51,13 @@ pub fn Progress.visit(edit self, number: RoomNumber, now: Moment) {
 }
 
 // The room as it was left, or none if it holds moves that the rules don't allow.
-pub fn Progress.restore(self, puzzle: Puzzle) -> Game? {
-  Game.restore(puzzle, @entry(puzzle.number).position.history)
+pub fn Progress.resume(edit self, puzzle: Puzzle) -> Game? {
+  claim if result is some(game) { @agrees_with(game) and @has_stars_due(game) }
+  claim @entry(puzzle.number).position == (old self).entry(puzzle.number).position
+
+  game = try Game.restore(puzzle, @entry(puzzle.number).position.history)
+  @award(game)  // Its par may have risen since it was last played.
+  game
 }
 
 // Whether the room stands as it does in this game: the same position, undo and mark of help.
@@ -57,17 +66,38 @@ pub fn Progress.agrees_with(self, game: Game) -> Bool {
   kept.steps == game.history().steps and kept.is_helped == game.is_helped
 }
 
-// What a key has done to a game.
-pub type Change = nothing | position | hint
+pub type ChangeKind = position | hint
 
-pub fn Progress.record(edit self, game: Game, change: Change, now: Moment) {
-  match change {
-    :nothing => return
-    :position => @keep(game, now)
-    :hint => @keep_hint(game)
+// No key leaves the room, and a hint never comes with a win.
+pub spec fn ChangeKind.could_lead(self, from: Game, to: Game) -> Bool {
+  to.puzzle == from.puzzle and (self is :position or not to.room.is_won())
+}
+
+// What a key has done, and the game as it left it.
+pub data Change { kind: ChangeKind, game: Game, at: Moment }
+
+pub fn Progress.record(edit self, change: Change) {
+  claim every shown: Game {
+    if (old self).has_stars_due(shown) and change.kind.could_lead(shown, change.game) {
+      @has_stars_due(change.game)
+    }
   }
 
-  @visit(game.puzzle.number, now)
+  match change.kind {
+    :position => @keep(change.game, change.at)
+    :hint => @keep_hint(change.game)
+  }
+
+  @visit(change.game.puzzle.number, change.at)
+}
+
+// The progress with a change that was made to the game that's shown. Returns none if that game is
+// behind, since the change would replace play that it hasn't shown.
+pub fn Progress.after(self, change: read Change?, shown: Game) -> Progress? {
+  if not @agrees_with(shown) { return none }
+  var changed = copy self
+  if change is some(made) { changed.record(made) }
+  changed
 }
 
 // Keeps the game after a turn, a correction, an undo or a clearing.
@@ -106,8 +136,9 @@ pub fn Progress.keep_hint(edit self, game: Game) {
   @entries[game.puzzle.number] = entry
 }
 
-// Gives this game's room the stars that are due to it by today's par.
-pub fn Progress.award(edit self, game: Game) {
+// Gives this game's room the stars that are due to it by today's par. `keep` does that for a new
+// win, so this is only for a score that was read from the save.
+fn Progress.award(edit self, game: Game) {
   spec was = (old self).entry(game.puzzle.number)
   claim @entry(game.puzzle.number) == Entry { ..was, score: score.reassessed(was.score, game) }
   claim every other: RoomNumber {
@@ -126,7 +157,7 @@ spec fn Entry.keeps_both(self, a: Entry, b: Entry) -> Bool {
     and @position.changed_at == max(a.position.changed_at, b.position.changed_at)
 }
 
-pub fn Progress.merge(edit self, other: Progress) {
+fn Progress.merge(edit self, other: Progress) {
   claim every number: RoomNumber {
     @entry(number).keeps_both((old self).entry(number), other.entry(number))
   }
@@ -135,6 +166,14 @@ pub fn Progress.merge(edit self, other: Progress) {
   visit = other.last_visit else return
   if @last_visit is some(own) and own.at >= visit.at { return }
   @last_visit = visit
+}
+
+// Takes in what the save holds, while this game is on the screen.
+pub fn Progress.take_in(edit self, saved: Progress, shown: Game) {
+  claim @has_stars_due(shown)
+
+  @merge(saved)
+  @award(shown)  // An older build, with a lower par, may have just saved a win there.
 }
 
 fn merged(a: Entry, b: Entry) -> Entry {

@@ -3,7 +3,8 @@ import bytes
 import crc
 import io
 import settings
-import ./progress { Progress }
+import ./game { Game }
+import ./progress { Change, Progress }
 
 pub data Damaged {}
 
@@ -58,41 +59,56 @@ pub fn Save.load(self) -> Progress {
 
 pub fn Save.is_working(self) -> Bool { @folder is not none and @failure is none }
 
-// Merges this game's progress and the file's, each into the other. The file also gets `change`,
-// which is made after the merge and before any other game can save. `progress` doesn't get it.
+pub type Outcome =
+  | saved   // The file and the progress are the same, and both have the change.
+  | behind  // They're the same, but without it, since another game has changed the room.
+  | failed  // Nothing was saved, and the progress doesn't have the change.
+
+// Merges the progress and the file, each into the other. If the room then stands as it's shown,
+// both get the change.
 pub fn Save.sync(
   edit self,
   edit progress: Progress,
-  change: readonly fn(edit Progress),
+  shown: Game,
+  change: read Change? = none,
   is_last: Bool = false,
-) {
-  folder = @folder else return
+) -> Outcome {
+  claim if result is :behind { @is_working() and not progress.agrees_with(shown) }
+
+  folder = @folder else return :failed
 
   // A game that was suspended halfway through its own save mustn't hold up every key of this one.
   // But the last sync gets no second try, so it waits its turn.
   wait = if is_last { forever } else if @failure is none { 2s } else { 20ms }
   @failure = none
-  merge_with_file(folder, edit progress, change, wait) catch e {
+  sync_with_file(folder, edit progress, shown, change, wait) catch e {
     @failure = match e {
       Damaged(_) => :damaged
       io.Error(reason) => :disk(reason)
     }
+
+    :failed
   }
 }
 
-fn merge_with_file(
+fn sync_with_file(
   folder: Path,
   edit progress: Progress,
-  change: readonly fn(edit Progress),
+  shown: Game,
+  change: read Change?,
   wait: Duration,
-) {
+) -> Outcome {
   io.make_folders(folder)
-  io.update(file_in(folder), wait: wait, contents => {
-    if contents is some(saved) { progress.merge(decode(saved)) }
 
-    // This may be run again, or its result not saved, so it changes a copy.
-    var changed = copy progress
-    change(edit changed)
-    encode(changed)
+  // Looking and saving are one step, so that no other game's turn can come between them. That step
+  // may be run again, or fail to write, so the change waits in a copy until it's on the disk.
+  var changed: Progress? = none
+  io.update(file_in(folder), wait: wait, contents => {
+    if contents is some(saved) { progress.take_in(decode(saved), shown) }
+    changed = progress.after(change, shown)
+    encode(changed else progress)
   })
+
+  progress = take changed else return :behind
+  :saved
 }
