@@ -237,7 +237,7 @@ pub fn old_plan_for_413() -> List<Move> {
   ]
 }
 
-test "a save that was following such a plan opens at any point in it, and its hints win" {
+test "a save from any point in a plan from before corrections opens, and its hints win" {
   set_time_limit(120s)
   made = Puzzle(413)
   old_plan = old_plan_for_413()
@@ -306,7 +306,7 @@ test "every piece in a room's solution is useful" {
   check_every_piece_is_useful(Scene(made.start), made.solution)
 }
 
-test "so are those in two rooms where it's harder to see" {
+test "every piece in a solution is useful, in two rooms where that's harder to see" {
   // One had a put that only passed the time, and the other one that only displaced a filter.
   made = Puzzle(each(5307, 5595))
   check_every_piece_is_useful(Scene(made.start), made.solution)
@@ -325,7 +325,7 @@ fn game_astray(edit rng: Rng) -> Game {
   current
 }
 
-test "so is every piece in a plan that's made later" (seed: Int) {
+test "every piece is useful in a plan that's made after stray moves" (seed: Int) {
   set_time_limit(120s)
   var rng = random.new(seed), current = game_astray(edit rng)
   _ = current.hint()
@@ -340,7 +340,7 @@ test "a dog that's fenced in by the player's pieces is no reason to undo" {
   expect not follow_hints(edit current).has(:undo)
 }
 
-test "nor is any piece beside the dog that can just be lifted again" {
+test "a piece beside the dog that can just be lifted again is no reason to undo" {
   set_time_limit(120s)
   var current = Game(Puzzle(each(1..=13)))
   for move in copy current.puzzle.solution {
@@ -361,7 +361,7 @@ test "nor is any piece beside the dog that can just be lifted again" {
   }
 }
 
-test "nor is any position on the way through a room's own solution" {
+test "a new plan is found from any position on the way through a room's own solution" {
   set_time_limit(120s)
   var current = Game(Puzzle(each(3, 7, 9, 55, 1908)))
   for move in copy current.puzzle.solution {

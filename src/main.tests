@@ -19,7 +19,7 @@ test "q quits, and the terminal is put back" {
   expect Stdout.out.contains("Sunbeams")
 }
 
-test "it opens on the rules, and q quits from there too" {
+test "the game opens on the rules, and q quits from there too" {
   run_as_written()
   Stdin.after(1s, "q")
   expect main() == 0 and Stdout.out.contains("waking")
@@ -46,12 +46,12 @@ test "the terminal is put back after SIGTERM" {
   expect Terminal.mode is :normal and Signals.exit_signal == :term
 }
 
-test "it says so if there's no terminal" {
+test "the game says so if there's no terminal" {
   Terminal.attached = false
   expect main() == 1 and Log.lines.any(line => line.contains("can't use the terminal"))
 }
 
-test "it starts in the room that's asked for, and says where it stopped" {
+test "the game starts in the room that's asked for, and says where it stopped" {
   run_as_written()
   Env.arguments = ["--room", "7"]
   Stdin.after(1s, "nq")

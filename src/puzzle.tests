@@ -31,7 +31,9 @@ test "the first rooms are won by their solutions, and from the third on it takes
   check_room(each(1..=30))
 }
 
-test "so are rooms with any number" (number: RoomNumber) {
+test "a room with any number is won by its solution, and from the third on in stages" (
+  number: RoomNumber,
+) {
   set_time_limit(120s)
   check_room(number)
 }

@@ -7,7 +7,7 @@ fn win(edit progress: Progress, number: RoomNumber) {
   progress.keep(current, Clock.now())
 }
 
-test "at first it has rooms 1 to 9 and the current one, which is chosen" {
+test "at first the list has rooms 1 to 9 and the current one, which is chosen" {
   list = RoomList(Progress(), 42)
   expect list.numbers == [1, 2, 3, 4, 5, 6, 7, 8, 9, 42] and list.chosen_row == 9
   expect RoomList(Progress(), 9).numbers.size == 9

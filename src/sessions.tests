@@ -136,7 +136,7 @@ test "a best that's within today's par has three stars on entering, and keeps th
   })
 }
 
-test "so has one that an older game saves while the room is open" with scenarios {
+test "a best that an older build saves in the open room gets its three stars" with scenarios {
   set_time_limit(120s)
   on_machine(() => {
     game = launch("--room 413")
@@ -187,7 +187,7 @@ test "a key in a forgotten window shows the other game's turns, and the next pla
   })
 }
 
-test "it shows the other game's mark of help too, and its win" with scenarios {
+test "a game that's behind shows the other's mark of help, and its win" with scenarios {
   on_machine(() => {
     (first, second) = (launch("--room 2"), launch("--room 2"))
     _ = press(first, "h")
@@ -200,7 +200,7 @@ test "it shows the other game's mark of help too, and its win" with scenarios {
   })
 }
 
-test "a dog that the other game woke is announced instead" with scenarios {
+test "a game that's behind announces a dog that the other woke, and nothing else" with scenarios {
   on_machine(() => {
     (first, second) = (launch("--room 2"), launch("--room 2"))
     _ = press(first, "3\rzwwww1r\r")
@@ -300,7 +300,7 @@ test "a cleared attempt comes back by undo, from this build's save or an earlier
   })
 }
 
-test "without XDG_STATE_HOME, it saves under the home folder" with scenarios {
+test "without XDG_STATE_HOME, the game saves under the home folder" with scenarios {
   settings: List<Str> = ["HOME=/home/me", each("LANG=C", "XDG_STATE_HOME=")]
   scenarios.run(main.main, autostart: false, settings: settings, () => {
     _ = play("z", "--room 2")
@@ -320,7 +320,7 @@ test "a damaged save is named and left alone" with scenarios {
   })
 }
 
-test "so is one that can't be read" with scenarios {
+test "a save that can't be read is named, and the game exits with 1" with scenarios {
   on_machine(() => {
     write_file("{save_file}/folder", "")
     result = run_command("")
@@ -328,7 +328,7 @@ test "so is one that can't be read" with scenarios {
   })
 }
 
-test "so is one with a move that isn't allowed, once its room is entered" with scenarios {
+test "a save with an illegal move is named and left alone, on entering its room" with scenarios {
   on_machine(() => {
     write_file(save_file, save.forged())
     result = run_command("--room 3")
@@ -343,7 +343,7 @@ test "so is one with a move that isn't allowed, once its room is entered" with s
   })
 }
 
-test "or once a key finds that move in the room that's open" with scenarios {
+test "a save with an illegal move is named when a key finds it in the open room" with scenarios {
   on_machine(() => {
     game = launch("--room 3")
     write_file(save_file, save.forged())
@@ -353,7 +353,7 @@ test "or once a key finds that move in the room that's open" with scenarios {
   })
 }
 
-test "damage during play is left alone too, and named on quitting" with scenarios {
+test "a save that's damaged during play is left alone, and named on quitting" with scenarios {
   on_machine(() => {
     game = launch("--room 2")
     write_file(save_file, "")
@@ -364,7 +364,8 @@ test "damage during play is left alone too, and named on quitting" with scenario
   })
 }
 
-test "with nowhere to save, it warns and remembers the rooms until it's quit" with scenarios {
+test "with nowhere to save, the game warns, and remembers the rooms until it's quit"
+    with scenarios {
   scenarios.run(main.main, autostart: false, files: [("/file", "")], () => {
     screen = play("3\rnp", each("--room 2", "XDG_STATE_HOME=/file --room 2"))
     expect screen.contains("1 turn") and screen.contains(warning)
@@ -372,7 +373,7 @@ test "with nowhere to save, it warns and remembers the rooms until it's quit" wi
   })
 }
 
-test "it warns until a save succeeds, and that save has all that was missed" with scenarios {
+test "the game warns until a save succeeds, and that save has all that was missed" with scenarios {
   on_machine(() => {
     game = launch("--room 2")
     expect not press(game, "z").contains(warning)
@@ -417,7 +418,7 @@ test "while saving fails, a game that's behind plays on, and its position is kep
   })
 }
 
-test "a full disk doesn't stop it being shown the room, which needs nothing saved" with scenarios {
+test "on a full disk, a game that's behind still shows the other's turns" with scenarios {
   on_machine(() => {
     (first, second) = (launch("--room 2"), launch("--room 2"))
     _ = press(first, "zzz")

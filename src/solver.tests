@@ -20,28 +20,28 @@ fn solution(start: Room, goal: [Placement]) -> List<Move> {
   solve(Scene(start), goal) else panic("no solution was found")
 }
 
-test "with the dog out of the way, it just builds the layout" {
+test "with the dog out of the way, the solver just builds the layout" {
   expect solution(room_of(["=..", "..W"], [:mirror]), mirror_at("C1"))
     == [:put(square("C1"), :mirror(:falling))]
 }
 
-test "it lifts a piece that's in the way, and leaves one that isn't" {
+test "the solver lifts a piece that's in the way, and leaves one that isn't" {
   start = room_of(["=g.", "..W", "b"], [:mirror])
   expect solution(start, mirror_at("C1"))
     == [:lift(square("B1")), :put(square("C1"), :mirror(:falling))]
 }
 
-test "it coaxes the dog out of a passage in stages, with a filter or a prism" {
+test "the solver coaxes the dog out of a passage in stages, with a filter or a prism" {
   start = room_of(passage, [:mirror, :mirror, each(floor.Kind.filter(:red), :prism)], :north)
   end = start.after_all(solution(start, mirror_at("F1"))) else panic("a move was refused")
   expect end.is_won() and end.sleeper.square.column != 5
 }
 
-test "it finds nothing if no piece makes red light" {
+test "the solver finds nothing if no piece makes red light" {
   expect solve(Scene(room_of(passage, [:mirror, :mirror, :filter(:blue)])), mirror_at("F1")) is none
 }
 
-test "it gives up on a layout that can't be built" {
+test "the solver gives up on a layout that can't be built" {
   two_on_one_square =
     mirror_at("H5") + [Placement { square: square("H5"), piece: :mirror(:rising) }]
   expect solve(Scene(room_of(["=..", "G"], [:mirror])), two_on_one_square) is none
