@@ -1,5 +1,5 @@
+import ./helpers/moves { put }
 import ./light { Light }
-import ./pictures { square }
 
 // Asks for a hint, does what its key does, and returns its words.
 fn take_hint(edit app: App) -> Text {
@@ -89,9 +89,9 @@ test "a piece does what its hint says that it's for" {
 test "when the dog is awake, there's no hint, and asking doesn't count" {
   // The filter draws the dog east, and the mirror sends the beam to meet it.
   var app = App(2)
-  expect app.play(:put(square("C8"), :filter(:red)))
+  expect app.play(put("C8", :filter(:red)))
   app.wait()
-  expect app.play(:put(square("C4"), :mirror(:falling)))
+  expect app.play(put("C4", :mirror(:falling)))
   expect app.game.room.is_dog_awake()
   app.show_hint()
   expect app.notice.is_empty() and not app.game.is_helped
@@ -123,10 +123,10 @@ test "the hints win in par turns, where they once rotated a piece straight after
 test "a hint corrects a piece that's turned the wrong way, on the way or to finish" {
   var app = App(2)
   _ = take_hints(edit app, 3)
-  expect app.play(:put(square("C6"), :mirror(:rising)))
+  expect app.play(put("C6", :mirror(:rising)))
   expect take_hint(edit app) == `Hint: put a \ mirror on C6, for the ornaments. Press Enter.`
   expect app.game.turns == 4
-  expect app.play(:put(square("A6"), :prism(:north)))
+  expect app.play(put("A6", :prism(:north)))
   expect take_hint(edit app) == "Hint: put a prism pointing west on A6, to finish. Press Enter."
   expect app.game.room.is_won() and app.game.turns == 5
 }

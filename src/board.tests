@@ -1,6 +1,6 @@
 import random
-import ./cells { Cells, hue }
-import ./pictures { room_of, square }
+import ./helpers/cells { Cells, hue }
+import ./helpers/pictures { room_of, square }
 
 // The top left of the drawing, without trailing blanks.
 fn corner(shown: Room, lines: Size) -> List<Text> {

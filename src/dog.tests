@@ -1,6 +1,6 @@
 import random
 import ./floor { Slant }
-import ./pictures
+import ./helpers/pictures
 
 fn scene(picture: [Str], facing: Heading) -> (Dog, Floor, Light) {
   tiles = pictures.floor_of(picture)

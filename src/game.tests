@@ -1,7 +1,6 @@
 import random { Rng }
-import ./floor
 import ./grid
-import ./pictures
+import ./helpers/moves { follow_hints, follow_solution, lift, put, random_move }
 
 test "undo takes back each turn in order, even the winning one" {
   var current = Game(Puzzle(3)), seen = List<Room>()
@@ -23,7 +22,7 @@ test "a refused move doesn't take a turn" {
 
 test "starting again puts everything back, and can be undone" {
   var current = Game(Puzzle(3))
-  for move in copy current.puzzle.solution[..5] { current.play(move) }
+  follow_solution(edit current, 5)
   before = copy current.room
   expect current.restart() and not current.restart()
   expect current.room == current.puzzle.start and current.turns == 0
@@ -57,48 +56,6 @@ test "a hint after a clearing still counts when the clearing is undone" {
   asks = each(false, true)
   if asks { _ = current.hint() }
   expect current.undo() and current.turns == 1 and current.is_helped == asks
-}
-
-// Follows the hints to a win, and returns them, after the undo that a woken dog calls for.
-fn follow_hints(edit current: Game) -> List<Hint> {
-  var hints = List<Hint>()
-  if current.room.is_dog_awake() {
-    expect current.hint() is none and current.undo()
-    hints.push(:undo)
-  }
-
-  while current.hint() is some(hint) {
-    expect current.hint() == hint and hints.size < 100
-    hints.push(hint)
-    match hint {
-      :play(move) => {
-        // Enter would rotate a piece that's there already, so it couldn't take such a hint.
-        if move is :put(square, piece) { expect current.room.tiles.at(square) != :piece(piece) }
-        current.play(move)
-      }
-      :undo => expect current.undo()
-    }
-  }
-
-  expect current.room.is_won()
-  hints
-}
-
-// Mostly puts a piece in the light, since one in the shade changes little.
-fn random_move(room: Room, edit rng: Rng) -> Move {
-  if rng.below(4) == 0 { return :wait }
-  if rng.below(4) == 0 and rng.choice(room.tiles.layout()) is some(placed) {
-    return :lift(placed.square)
-  }
-
-  if rng.below(3) == 0 and rng.choice(room.tiles.layout()) is some(placed) {
-    return :put(placed.square, rng.choice(placed.piece.kind().pieces()) else panic("no pieces"))
-  }
-
-  lit = grid.all_squares.filter(square => room.beams.color_at(square) != :dark)
-  square = rng.choice(if rng.below(5) == 0 { grid.all_squares } else { lit }) else panic("no light")
-  piece = rng.choice(room.all_pieces().flat_map(kind => kind.pieces())) else panic("no pieces")
-  :put(square, piece)
 }
 
 // The square where a mirror or a prism has just appeared or turned, if that's what the turn did.
@@ -207,7 +164,8 @@ test "the hints keep to their plan, though the game is restored before each" {
 }
 
 test "a rotation that took a turn before there were corrections is still that turn" {
-  (north, east, south) = (prism_on("C5", :north), prism_on("C5", :east), prism_on("C5", :south))
+  north = put("C5", :prism(:north))
+  (east, south) = (put("C5", :prism(:east)), put("C5", :prism(:south)))
   history = History { steps: [:turn(north), :turn(east)] }
   var current = Game.restore(Puzzle(2), history) else panic("an old history was refused")
   expect current.turns == 2 and current.room.sleeper.square.name() == "A4"
@@ -216,24 +174,20 @@ test "a rotation that took a turn before there were corrections is still that tu
   expect current.undo() and current.turns == 1 and current.room.sleeper.square.name() == "A3"
 }
 
-fn prism_on(name: Str, tip: grid.Heading) -> Move { :put(pictures.square(name), :prism(tip)) }
-
-fn mirror_on(name: Str, slant: floor.Slant) -> Move { :put(pictures.square(name), :mirror(slant)) }
-
 // What the hints did in room 413 before there were corrections.
 pub fn old_plan_for_413() -> List<Move> {
   [
-    prism_on("F6", :north),
+    put("F6", :prism(:north)),
     :wait,
     :wait,
-    :lift(pictures.square("F6")),
-    prism_on("F5", :north),
-    prism_on("F5", :south),
-    mirror_on("F8", :falling),
-    mirror_on("K5", :falling),
-    mirror_on("D5", :rising),
-    mirror_on("A7", :falling),
-    mirror_on("K7", :rising),
+    lift("F6"),
+    put("F5", :prism(:north)),
+    put("F5", :prism(:south)),
+    put("F8", :mirror(:falling)),
+    put("K5", :mirror(:falling)),
+    put("D5", :mirror(:rising)),
+    put("A7", :mirror(:falling)),
+    put("K7", :mirror(:rising)),
   ]
 }
 
@@ -264,23 +218,22 @@ test "a history is refused if a move isn't allowed, or its plan doesn't win" {
 
 test "a hint carries on from a stray piece, and doesn't ask to undo it" {
   var current = Game(Puzzle(1))
-  current.play(:put(grid.Square { column: 11, row: 7 }, :filter(:yellow)))
+  current.play(put("L8", :filter(:yellow)))
   expect not follow_hints(edit current).has(:undo)
 }
 
 test "a hint finishes the player's own layout, if one move does that" {
   var current = Game(Puzzle(1))
-  solution = copy current.puzzle.solution
-  for move in solution[..solution.size - 2] { current.play(move) }
+  follow_solution(edit current, current.puzzle.solution.size - 2)
 
   // The room was made with this filter on E3, and moving it there would take two more turns.
-  current.play(:put(pictures.square("E2"), :filter(:yellow)))
-  expect follow_hints(edit current) == [:play(:put(pictures.square("E1"), :mirror(:rising)))]
+  current.play(put("E2", :filter(:yellow)))
+  expect follow_hints(edit current) == [:play(put("E1", :mirror(:rising)))]
 }
 
 test "room 55's hints don't put a mirror down in the shade, just to lift it again" {
   var current = Game(Puzzle(55))
-  expect not follow_hints(edit current).has(:play(:put(pictures.square("C6"), :mirror(:falling))))
+  expect not follow_hints(edit current).has(:play(put("C6", :mirror(:falling))))
 }
 
 // Each piece has to make a difference, so the moves mustn't win without it, whether its turns are
@@ -315,8 +268,7 @@ test "every piece in a solution is useful, in two rooms where that's harder to s
 // A game that's some way into its solution, and has then had a few stray moves.
 fn game_astray(edit rng: Rng) -> Game {
   var current = Game(Puzzle(rng.between(1, 1000)))
-  solution = copy current.puzzle.solution
-  for move in solution[..rng.below(solution.size)] { current.play(move) }
+  follow_solution(edit current, rng.below(current.puzzle.solution.size))
   for _ in 0..rng.below(8) {
     current.play(random_move(current.room, edit rng)) catch _ {}
     if current.room.is_dog_awake() { _ = current.undo() }
@@ -335,7 +287,7 @@ test "every piece is useful in a plan that's made after stray moves" (seed: Int)
 test "a dog that's fenced in by the player's pieces is no reason to undo" {
   // These six moves leave the dog on F1, between a mirror on E1 and a prism on F2.
   var current = Game(Puzzle(978))
-  for move in copy current.puzzle.solution[..6] { current.play(move) }
+  follow_solution(edit current, 6)
   expect current.room.tiles.layout().map(placed => placed.square.name()) == ["E1", "F2"]
   expect not follow_hints(edit current).has(:undo)
 }

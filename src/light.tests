@@ -1,6 +1,6 @@
 import random
 import ./floor { Piece }
-import ./pictures { square }
+import ./helpers/pictures { square }
 
 fn light_of(picture: [Str]) -> Light {
   Light(pictures.floor_of(picture), pictures.sunbeam_of(picture), pictures.dog_square_of(picture))

@@ -1,4 +1,4 @@
-import ./pictures { room_of, square }
+import ./helpers/pictures { room_of, square }
 
 fn texts(shown: [Line]) -> List<Text> { shown.map(runs => runs.map(run => run.text).join("")) }
 

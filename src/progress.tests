@@ -1,4 +1,4 @@
-import ./pictures
+import ./helpers/moves { lift, won_game }
 import ./puzzle { Puzzle }
 
 fn after_waits(count: Size) -> Game {
@@ -23,9 +23,7 @@ fn both(a: Progress, b: Progress) -> Progress {
 }
 
 test "the position changed last is kept, with the better score" {
-  var won = after_waits(0)
-  for move in copy won.puzzle.solution { won.play(move) }
-  entry = both(kept_at(won, 1), kept_at(after_waits(1), 2)).entry(2)
+  entry = both(kept_at(won_game(2), 1), kept_at(after_waits(1), 2)).entry(2)
   expect entry.position.history.steps == [:turn(:wait)] and entry.position.is_under_way
   expect entry.score == Score { stars: 3, best: 5 }
 }
@@ -59,7 +57,7 @@ test "a hint doesn't displace the turns that another game has taken since" {
 
 // No game could have left room 3 like this, since there's nothing there to lift.
 pub fn with_impossible_room() -> Progress {
-  history = Frozen.of(History { steps: [:turn(:lift(pictures.square("A1")))] })
+  history = Frozen.of(History { steps: [:turn(lift("A1"))] })
   position = Position { history, changed_at: Moment.from_seconds(1) }
   Progress { entries: Map.of_pairs([(3, Entry { position })]) }
 }

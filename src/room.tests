@@ -1,4 +1,4 @@
-import ./pictures { floor_of, room_of, square }
+import ./helpers/pictures { floor_of, room_of, square }
 
 const red_filter: Piece = :filter(:red)
 const falling: Piece = :mirror(:falling)

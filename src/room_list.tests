@@ -1,11 +1,6 @@
 import ./game { Game }
+import ./helpers/moves { won_game }
 import ./puzzle { Puzzle }
-
-fn win(edit progress: Progress, number: RoomNumber) {
-  var current = Game(Puzzle(number))
-  for move in copy current.puzzle.solution { current.play(move) }
-  progress.keep(current, Clock.now())
-}
 
 test "at first the list has rooms 1 to 9 and the current one, which is chosen" {
   list = RoomList(Progress(), 42)
@@ -26,9 +21,9 @@ test "a turn lists a room for good, even if it's undone, and a hint alone doesn'
 
 test "the lowest room that has never been won is listed" {
   var progress = Progress()
-  for number in [12, 10, 1, 2, 3, 4, 5, 6, 7, 8] { win(edit progress, number) }
+  for number in [12, 10, 1, 2, 3, 4, 5, 6, 7, 8] { progress.keep(won_game(number), Clock.now()) }
   expect RoomList(progress, 1).numbers[8..] == [9, 10, 12]
-  win(edit progress, 9)
+  progress.keep(won_game(9), Clock.now())
   expect RoomList(progress, 1).numbers[8..] == [9, 10, 11, 12]
 }
 

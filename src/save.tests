@@ -1,10 +1,8 @@
 import codec
-import ./game { Game }
-import ./puzzle { Puzzle }
+import ./helpers/moves { won_game }
 
 fn sample() -> Progress {
-  var progress = Progress(), current = Game(Puzzle(2))
-  for move in copy current.puzzle.solution { current.play(move) }
+  var progress = Progress(), current = won_game(2)
   progress.keep(current, Clock.now())
   _ = current.restart()
   _ = current.hint()

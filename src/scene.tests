@@ -1,4 +1,4 @@
-import ./pictures { room_of, square }
+import ./helpers/pictures { room_of, square }
 
 const rising: Move = :put(square("C1"), :mirror(:rising))
 const falling: Move = :put(square("C1"), :mirror(:falling))

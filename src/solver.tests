@@ -1,4 +1,4 @@
-import ./pictures { room_of, square }
+import ./helpers/pictures { room_of, square }
 
 // The dog lies at the end of a passage, in front of the ornament.
 const passage: List<Str> = [

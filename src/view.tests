@@ -1,9 +1,9 @@
 // A Session runs the view with no terminal. Room 1's window is at A5, and its dog lies at K1.
 import random
-import ./cells { Cells }
 import ./floor
-import ./pictures { square }
-import ./room { Move }
+import ./helpers/cells { Cells }
+import ./helpers/moves { lift, put }
+import ./helpers/pictures { square }
 
 fn frame_after(edit app: App, keys: Str, size: (Int, Int) = (80, 24)) -> Frame {
   var session = ui.Session.new(size)
@@ -495,10 +495,6 @@ test "there's nothing to correct after a clearing, until that's undone" {
 pub const blocking = "The dog is blocking the window for good. Press u to undo, or c to clear."
 
 pub fn line_under_board(screen: Str) -> Text { screen.lines()[21].trim() }
-
-fn put(name: Str, piece: floor.Piece) -> Move { :put(square(name), piece) }
-
-fn lift(name: Str) -> Move { :lift(square(name)) }
 
 // Random play hardly ever gets the dog there, so these were found by a search.
 fn with_dog_at_window(is_on_north_wall: Bool) -> App {

@@ -4,12 +4,12 @@
 //   D  the dog                                    ^ > v <  prisms
 //   #  furniture                                  r g y …  filters
 //   .  nothing                                    R G Y …  ornaments
-import ./color { Color }
-import ./dog { Dog }
-import ./floor { Floor, Kind, Tile }
-import ./grid { Heading, Square }
-import ./light { Ray }
-import ./room { Room }
+import ../color { Color }
+import ../dog { Dog }
+import ../floor { Floor, Kind, Tile }
+import ../grid { Heading, Square }
+import ../light { Ray }
+import ../room { Room }
 
 pub fn square(name: Str) -> Square {
   grid.all_squares.first_where(each => each.name() == name) else panic("there's no such square")

@@ -1,7 +1,7 @@
 // Reads a drawing back, as a player would. Nothing here comes from the code that draws.
 import extra/tui { Frame, Style }
-import ./color { Color }
-import ./grid { Heading, Square }
+import ../color { Color }
+import ../grid { Heading, Square }
 
 pub data Cell { mark: Char, style: Style }
 
