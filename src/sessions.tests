@@ -1,48 +1,11 @@
 // These tests run whole games, as processes that share one simulated disk.
 import sim
-import extra/tui
-import server/scenarios {
-  HostProcess, becomes_true, read_file_bytes, run_command, set_disk_fault, start_command, wait,
-  write_file,
-}
+import server/scenarios { read_file_bytes, run_command, set_disk_fault, wait, write_file }
+import ./helpers/machine { launch, on_machine, play, press, quit, save_file, warning }
+import ./helpers/room_two { block_window, prism_on_c5, short_way, usual_way, wake_dog }
+import ./helpers/screens { blocking, caught_up, line_under_board, rotated, shows }
 import ./main
 import ./save
-import ./view { blocking, caught_up, line_under_board, shows }
-
-const save_file = "/state/sunbeams/save"
-const warning = "Nothing is being saved!"
-
-fn on_machine(scene: fn()) {
-  scenarios.run(main.main, autostart: false, settings: ["XDG_STATE_HOME=/state"], scene)
-}
-
-// Types the keys, and returns the screen once they've had time to act.
-fn press(game: HostProcess, keys: Str = "") -> Text {
-  game.type_text(keys)
-  wait(500ms)
-  var pane = tui.Pane.new(80, 24, 0)
-  _ = pane.push(game.terminal_output().bytes)
-  pane.frame(0).text()
-}
-
-fn launch(arguments: Str = "") -> HostProcess {
-  game = start_command(arguments, has_terminal: true)
-  expect becomes_true(5s, () => game.terminal_output().contains("Sunbeams"))
-  game
-}
-
-fn quit(game: HostProcess) -> Int? {
-  game.type_text("q")
-  game.wait_for_exit(5s)
-}
-
-// Starts a game, types the keys and quits. Returns the screen before it quit.
-fn play(keys: Str, arguments: Str = "") -> Text {
-  game = launch(arguments)
-  screen = press(game, keys)
-  expect quit(game) == 0
-  screen
-}
 
 fn shows_dog_on_its_way(screen: Str) -> Bool {
   ["2 turns  Room 2", "facing south", "Next: east to B4"].all(words => screen.contains(words))
@@ -61,7 +24,7 @@ test "a room and its undo are kept after quitting, and the game opens there" wit
 
 test "a correction is kept after quitting, and so is the chance to make one" with scenarios {
   on_machine(() => {
-    for screen in [play("www2\rzu\r", "--room 2"), play("www")] {
+    for screen in [play(prism_on_c5 + "zu\r", "--room 2"), play("www")] {
       expect screen.contains("1 turn ") and screen.contains("green east")
     }
 
@@ -85,30 +48,29 @@ test "the rules come first only if nothing is saved" with scenarios {
 test "the mark of help is kept after quitting" with scenarios {
   on_machine(() => {
     expect play("zhu", "--room 2").contains("Helped  0 turns")
-    expect play(view.short_way).contains("★☆☆  Par 5  No best")
+    expect play(short_way).contains("★☆☆  Par 5  No best")
     expect not play("c").contains("Helped")
     screen = play("u")
     expect screen.contains("Helped") and screen.contains("earned 1 star") and screen.contains("★☆☆")
-    expect play("chc" + view.short_way).contains("★★★  Par 5  Best 4")
+    expect play("chc" + short_way).contains("★★★  Par 5  Best 4")
   })
 }
 
 test "a woken dog is kept, and h doesn't count there" with scenarios {
   on_machine(() => {
-    _ = play("www2\raa1r\rh", "--room 2")
+    _ = play(prism_on_c5 + "aa1r\rh", "--room 2")
     screen = play("")
     expect screen.contains("Awake!")
       and screen.contains("2 turns")
       and not screen.contains("Helped")
-    expect play("uu" + view.usual_way).contains("★★★  Par 5  Best 5")
+    expect play("uu" + usual_way).contains("★★★  Par 5  Best 5")
   })
 }
 
 test "a dog that blocks the window is announced, until that's undone" with scenarios {
   on_machine(() => {
-    onto_window = "www3\rss2\rwwxs1\rsxwd2rrr\rsa3\rzz"
     game = launch("--room 2")
-    for (keys, words) in [(onto_window, "9 turns"), ("s", "C8: the dog"), ("z", "10 turns")] {
+    for (keys, words) in [(block_window, "9 turns"), ("s", "C8: the dog"), ("z", "10 turns")] {
       screen = press(game, keys)
       expect shows(screen, [words, "Asleep"]) and not screen.contains("Helped")
       expect line_under_board(screen) == blocking
@@ -150,7 +112,7 @@ test "a best that an older build saves in the open room gets its three stars" wi
 test "two games that are killed have kept each other's rooms and scores" with scenarios {
   on_machine(() => {
     (first, second) = (launch("--room 2"), launch("--room 2"))
-    _ = press(first, view.short_way + "nz")
+    _ = press(first, short_way + "nz")
     _ = press(second, "zczpzz")
     for game in [first, second] {
       _ = press(game, "d")
@@ -166,7 +128,7 @@ test "two games that are killed have kept each other's rooms and scores" with sc
 test "a game that only looks on overwrites nothing, and picks up the other's play" with scenarios {
   on_machine(() => {
     (player, onlooker) = (launch("--room 2"), launch("--room 2"))
-    _ = press(player, view.short_way)
+    _ = press(player, short_way)
     expect press(onlooker, each("", "c", "u", "x", "h") + "l").contains("Total: 3 stars")
     _ = press(player, "pz")
     expect press(onlooker, "w\r").contains("1 turn  Room 1")
@@ -192,7 +154,7 @@ test "a game that's behind shows the other's mark of help, and its win" with sce
     (first, second) = (launch("--room 2"), launch("--room 2"))
     _ = press(first, "h")
     expect shows(press(second, "3\r"), ["C8: the floor", "Helped  0 turns", caught_up])
-    expect shows(press(second, view.usual_way), ["earned 1 star.", "★☆☆  Par 5  No best"])
+    expect shows(press(second, usual_way), ["earned 1 star.", "★☆☆  Par 5  No best"])
     won = press(first, "c")
     expect shows(won, ["Helped  5 turns", "earned 1 star."]) and not won.contains(caught_up)
     cleared = press(first, "c")
@@ -203,7 +165,7 @@ test "a game that's behind shows the other's mark of help, and its win" with sce
 test "a game that's behind announces a dog that the other woke, and nothing else" with scenarios {
   on_machine(() => {
     (first, second) = (launch("--room 2"), launch("--room 2"))
-    _ = press(first, "3\rzwwww1r\r")
+    _ = press(first, wake_dog)
     screen = press(second, each("u", "h", " ", "\x7f", "."))
     expect shows(screen, ["3 turns", "The light woke the dog!"]) and not screen.contains(caught_up)
     expect press(second, "u").contains("2 turns")
@@ -240,13 +202,13 @@ test "a hint's mark is kept, though another game took a turn there and undid it"
 test "a game that's behind shows the other's correction, and can correct it again" with scenarios {
   on_machine(() => {
     first = launch("--room 2")
-    _ = press(first, "www2\r")
+    _ = press(first, prism_on_c5)
     second = launch()
     _ = press(first, "\r")
     expect shows(press(second, "z"), [caught_up, "1 turn "])
     expect press(second, "www").contains("green east")
     screen = press(second, "2rr\r")
-    expect shows(screen, ["Rotated. That took no turn.", "1 turn ", "green south"])
+    expect shows(screen, [rotated, "1 turn ", "green south"])
     expect press(second, "aaww").contains("A3: the dog")
     expect shows(press(second, "uddss"), ["0 turns", "C5: the floor"])
   })
@@ -266,7 +228,7 @@ test "another game's hint in a helped attempt doesn't hold up the next key" with
 test "a window that another game has blocked is announced at the next key" with scenarios {
   on_machine(() => {
     (first, second) = (launch("--room 2"), launch("--room 2"))
-    _ = press(first, "www3\rss2\rwwxs1\rsxwd2rrr\rsa3\rzz")
+    _ = press(first, block_window)
     screen = press(second, "x")
     expect screen.contains("9 turns") and line_under_board(screen) == caught_up
     expect line_under_board(press(second, "k")) == blocking
@@ -396,7 +358,7 @@ test "a save that comes late doesn't replace a later position" with scenarios {
   on_machine(() => {
     (first, second) = (launch("--room 2"), launch("--room 2"))
     set_disk_fault(:full)
-    expect press(first, view.short_way).contains(warning)
+    expect press(first, short_way).contains(warning)
     set_disk_fault(:ok)
     _ = press(second, "z")
     expect quit(second) == 0 and quit(first) == 0

@@ -1,29 +1,12 @@
-// A Session runs the view with no terminal. Room 1's window is at A5, and its dog lies at K1.
 import random
 import ./floor
 import ./helpers/cells { Cells }
 import ./helpers/moves { lift, put }
 import ./helpers/pictures { square }
-
-fn frame_after(edit app: App, keys: Str, size: (Int, Int) = (80, 24)) -> Frame {
-  var session = ui.Session.new(size)
-  session.send_keys(keys)
-  session.render((edit provider) => with ui.View = edit provider { show(edit app) })
-}
-
-pub fn render(edit app: App, keys: Str, size: (Int, Int) = (80, 24)) -> Text {
-  frame_after(edit app, keys, size).text()
-}
-
-fn screen_after(keys: Str) -> Text {
-  var app = App.new(1)
-  render(edit app, keys)
-}
-
-fn app_after(keys: Str) -> App {
-  var app = App.new(1)
-  _ = render(edit app, keys)
-  app
+import ./helpers/room_two { hinted_way, prism_on_c5, short_way, usual_way, wake_dog }
+import ./helpers/screens {
+  app_after, blocking, frame_after, frame_of, hinted_key, line_under_board, render, rotated,
+  screen_after, shows,
 }
 
 fn tile_after(keys: Str, name: Str) -> floor.Tile {
@@ -50,7 +33,7 @@ test "Enter on the piece that's held turns it, if it can be turned" {
 
 test "an Enter that's refused doesn't turn the piece that's held" {
   var app = App.new(2)
-  woken = render(edit app, "3\rzwwww1r\r")
+  woken = render(edit app, wake_dog)
   expect woken.contains("The light woke the dog!") and render(edit app, "\r") == woken
 }
 
@@ -106,11 +89,6 @@ test "a hint points to a square and says why, and takes no turn" {
   expect app_after("hhh").game.turns == 0
 }
 
-fn hinted_key(screen: Str) -> Text {
-  (_, some(advice)) = screen.cut_text("Press ") else panic("the hint names no key")
-  if advice.starts_with("Enter") { "\r" } else { advice[..1] }
-}
-
 // Presses the key that each hint names, until the room is won.
 fn win_by_hints(edit app: App) {
   for _ in 0..200 {
@@ -122,12 +100,12 @@ fn win_by_hints(edit app: App) {
   panic("the hints didn't win")
 }
 
-const playing_keys = "wasdwasd1234\tr\r\r\r\rxzzuhc"
+const keys_to_draw = "wasdwasd1234\tr\r\r\r\rxzzuhc"
 
 test "whatever was typed before, doing as the hints say wins" (choices: List<u8>, number: u8) {
   set_time_limit(120s)
   var app = App.new(1 + number % 9), keys = ""
-  for choice in choices { keys.push(playing_keys[choice % playing_keys.size]) }
+  for choice in choices { keys.push(keys_to_draw[choice % keys_to_draw.size]) }
   _ = render(edit app, keys)
   win_by_hints(edit app)
   expect app.game.room.is_won()
@@ -159,7 +137,7 @@ test "every key closes the rules, except q and those with Ctrl" (key: tui.Key, m
   var app = App.new(1), session = ui.Session.new((80, 24))
   session.send_keys("?")
   session.send_event(:key(key, mods))
-  _ = session.render((edit provider) => with ui.View = edit provider { show(edit app) })
+  _ = frame_of(edit session, edit app)
   is_ctrl_key = mods.has_ctrl and (key, mods) is not (:char('h'), :ctrl)  // That's Backspace.
   expect app.is_reading_guide == (is_ctrl_key or (key, mods) is (:char('q'), :plain))
   expect app.game.turns == 0
@@ -169,7 +147,7 @@ test "the game follows the window as it shrinks and grows" {
   var app = App.new(1), session = ui.Session.new((80, 24))
   for columns in [80, 40, 100] {
     session.resize((columns, 24))
-    frame = session.render((edit provider) => with ui.View = edit provider { show(edit app) })
+    frame = frame_of(edit session, edit app)
     expect frame.text().contains("Room 1") == (columns >= 80)
   }
 }
@@ -222,7 +200,7 @@ test "in play, the dog goes where the screen said, and only when a turn is taken
 
 test "waking the dog stops play, until it's undone or the room is cleared" {
   var app = App.new(2)
-  screen = render(edit app, "3\rzwwww1r\r" + each("", "z", "x", "d\r"))
+  screen = render(edit app, wake_dog + each("", "z", "x", "d\r"))
   expect screen.contains("The light woke the dog!") and screen.contains("Awake! Woof!")
   expect screen.contains("3 turns") and not screen.contains("Next:")
   (key, words) = each(("u", "Asleep, facing south"), ("c", "Asleep, facing north"))
@@ -261,7 +239,7 @@ test "a key that does nothing leaves a hint up" {
 
 test "no mark has the color of what's behind it" {
   var app = App.new(2)
-  for runs in frame_after(edit app, each("?", "h\r", "3\rzwwww1r\r")).runs() {
+  for runs in frame_after(edit app, each("?", "h\r", wake_dog)).runs() {
     expect runs.all(run => run.text.is_blank() or run.style.color != run.style.background)
   }
 }
@@ -273,7 +251,7 @@ test "the screen says when the attempt is helped" {
 
 test "a room is as it was left, even if it's helped, cleared or won, or the dog is awake" {
   var app = App.new(2)
-  _ = render(edit app, each("3\rz", "zhu", "3\rzhc", "3\rzwwww1r\r", "h\rhzhxh\rh\r"))
+  _ = render(edit app, each("3\rz", "zhu", "3\rzhc", wake_dog, "h\rhzhxh\rh\r"))
   left = copy app.game
   _ = render(edit app, each("np", "pzhn"))
   expect app.game == left
@@ -286,12 +264,6 @@ test "a piece that was left on the floor still has its slot" {
 test "undo goes back through a clearing, after leaving the room" {
   expect app_after("zzcnpu").game.turns == 2 and app_after("zzcnpunpuu").game.turns == 0
 }
-
-// Three ways to win room 2. So that one can follow another, the first two begin by taking the
-// cursor to the corner at A8, and each ends by turning the held pieces back.
-pub const short_way = "ssssssaaddwww2r\r3\rs1r\raa2rr\rr1r"
-pub const usual_way = "ssssssaadd3\rzxww1r\raa2rrr\rr1r"
-const hinted_way = "h\rhzhxh\rh\rr1r"
 
 test "a room shows its par, and at first no stars or best" {
   (keys, par) = each(("", 9), ("n", 5), ("nn", 10))
@@ -394,7 +366,7 @@ test "no key in the list plays, and q quits" (key: tui.Key, mods: tui.Mods) {
   session.send_keys("l")
   session.send_event(:key(key, mods))
   session.send_keys("q")
-  _ = session.render((edit provider) => with ui.View = edit provider { show(edit app) })
+  _ = frame_of(edit session, edit app)
   expect app.game == before and session.has_quit()
 }
 
@@ -412,14 +384,6 @@ test "the warning that nothing is saved is on every page, and hides nothing" {
   expect render(edit app, "").contains("   Nothing is being saved!")
   expect tui.row_width(panel.lines(app)[1]) == 0
 }
-
-pub const caught_up = "Another game has played here. This is the room as it now stands."
-
-// These are in room 2, where the cursor starts on C8.
-const rotated = "Rotated. That took no turn."
-const prism_on_c5 = "www2\r"
-
-pub fn shows(screen: Str, phrases: [Str]) -> Bool { phrases.all(words => screen.contains(words)) }
 
 fn dog_square(app: App) -> Text { app.game.room.sleeper.square.name() }
 
@@ -491,10 +455,6 @@ test "there's nothing to correct after a clearing, until that's undone" {
   expect shows(screen, ["1 turn ", "green east"]) and not screen.contains(rotated)
   expect shows(render(edit app, "uur\r"), [rotated, "1 turn ", "green south"])
 }
-
-pub const blocking = "The dog is blocking the window for good. Press u to undo, or c to clear."
-
-pub fn line_under_board(screen: Str) -> Text { screen.lines()[21].trim() }
 
 // Random play hardly ever gets the dog there, so these were found by a search.
 fn with_dog_at_window(is_on_north_wall: Bool) -> App {

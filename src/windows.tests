@@ -2,8 +2,8 @@
 import system { FakeDisk }
 import ./app { App }
 import ./game { Game, Step }
+import ./helpers/screens { caught_up, render }
 import ./save
-import ./view { caught_up, render }
 
 with Fs, Disk, FileInfo, FileControl = FakeDisk.new()
 
@@ -50,7 +50,7 @@ test "a game that shows the room as it's saved has all that it does there saved"
   }
 }
 
-const playing_keys = "\rxzuch"
+const keys_that_play = "\rxzuch"
 
 test "no game replaces what it hasn't shown, and only a clearing removes the mark of help" (
   steps: List<(Window, Keys)>,
@@ -64,7 +64,7 @@ test "no game replaces what it hasn't shown, and only a clearing removes the mar
       screen = render(edit games[window], "{Char(key)}")
       if is_behind { expect saved_standing() == saved }
       if saved.1 and key != 'c' { expect saved_standing().1 }
-      if not playing_keys.has(key) { continue }
+      if not keys_that_play.has(key) { continue }
 
       after = games[window]
       is_announcing = after.game.room.is_won() or after.game.room.is_dog_awake()
