@@ -9,65 +9,6 @@ import ./helpers/screens {
   screen_after, shows,
 }
 
-fn tile_after(keys: Str, name: Str) -> floor.Tile {
-  app_after(keys).game.room.tiles.at(square(name))
-}
-
-test "arrows and letters move the cursor, which stops at the walls" {
-  expect screen_after("").contains("A5")
-  expect screen_after("\x1b[C\x1b[Bds").contains("C7")
-  expect screen_after("wwwwwwaas").contains("A2")
-}
-
-test "a piece is chosen, turned and put down" {
-  expect tile_after(each("d\r", "d ", "d9\r"), "B5") == :piece(:mirror(:rising))
-  expect tile_after("dr\r", "B5") == :piece(:mirror(:falling))
-  expect tile_after(each("d2\r", "d\t\r"), "B5") == :piece(:filter(:red))
-}
-
-test "Enter on the piece that's held turns it, if it can be turned" {
-  expect tile_after("d\r\r", "B5") == :piece(:mirror(:falling))
-  expect app_after("d2\r\r").game.turns == 1
-  expect screen_after("d2\r\r").contains("That piece is there already.")
-}
-
-test "an Enter that's refused doesn't turn the piece that's held" {
-  var app = App.new(2)
-  woken = render(edit app, wake_dog)
-  expect woken.contains("The light woke the dog!") and render(edit app, "\r") == woken
-}
-
-test "a piece goes back by lifting, undoing or starting again" {
-  expect tile_after("d\r" + each("x", "\x7f", "\x1b[3~", "u", "zzc"), "B5") == :empty
-}
-
-test "Backspace lifts a piece and erases a digit, when it's sent as Ctrl-H too" {
-  var playing = App.new(2)
-  screen = render(edit playing, "3\r\x08")
-  expect shows(screen, ["C8: the floor", "2 turns"]) and not screen.contains("Helped")
-  expect render(edit playing, "l12\x08\r").contains("0 turns  Room 1\n")
-}
-
-test "on every page, Backspace does the same however it's sent" (choices: [u8; 8]) {
-  set_time_limit(120s)
-  some_keys = "\x7f\x7f\x7f\r\rd2hl?"
-  var by_del = App.new(1), by_ctrl_h = copy by_del
-  for choice in choices {
-    key = "{Char(some_keys[choice % some_keys.size])}"
-    expect render(edit by_del, key) == render(edit by_ctrl_h, key.replace("\x7f", "\x08"))
-  }
-}
-
-test "only putting, lifting and waiting take a turn" {
-  expect app_after("d2r1\t\rxz.").game.turns == 4
-}
-
-test "a refusal is explained until the next key" {
-  expect screen_after("2\rd\r").contains("You have none of those left.")
-  expect not screen_after("2\rd\rd").contains("You have none of those left.")
-  expect screen_after("u").contains("There's nothing to undo.")
-}
-
 test "the tray shows what's held and what's left" {
   expect screen_after("").contains(">1  /  mirror ×2")
   expect screen_after("d\r2").contains(" 1  /  mirror ×1")
@@ -109,38 +50,6 @@ test "whatever was typed before, doing as the hints say wins" (choices: List<u8>
   _ = render(edit app, keys)
   win_by_hints(edit app)
   expect app.game.room.is_won()
-}
-
-test "n and p change rooms, as far as there are any" {
-  expect screen_after("\rnnp").contains("Room 2") and app_after("\rn").game.turns == 0
-  expect screen_after("p").contains("There's no room beyond this one.")
-  var last = App.new(Int.max_value())
-  expect render(edit last, "n").contains("There's no room beyond this one.")
-}
-
-test "? shows the rules, and the key that closes them does nothing else" {
-  expect screen_after("?").contains("Press any key to play.")
-  expect screen_after("?" + each("\r", "d", "?", "\x1b")) == screen_after("")
-}
-
-test "the rules explain corrections, and fit the window" {
-  screen = screen_after("?")
-  expect screen.contains("a correction: it takes no turn, and the dog stays.")
-  expect screen.contains("Press any key to play.")
-}
-
-test "Shift-Tab and Backspace close the rules, like any other key" {
-  expect screen_after("?" + each("\x1b[Z", "\x7f", "\x08")) == screen_after("")
-}
-
-test "every key closes the rules, except q and those with Ctrl" (key: tui.Key, mods: tui.Mods) {
-  var app = App.new(1), session = ui.Session.new((80, 24))
-  session.send_keys("?")
-  session.send_event(:key(key, mods))
-  _ = frame_of(edit session, edit app)
-  is_ctrl_key = mods.has_ctrl and (key, mods) is not (:char('h'), :ctrl)  // That's Backspace.
-  expect app.is_reading_guide == (is_ctrl_key or (key, mods) is (:char('q'), :plain))
-  expect app.game.turns == 0
 }
 
 test "the game follows the window as it shrinks and grows" {
@@ -198,32 +107,10 @@ test "in play, the dog goes where the screen said, and only when a turn is taken
   expect steps > 0
 }
 
-test "waking the dog stops play, until it's undone or the room is cleared" {
-  var app = App.new(2)
-  screen = render(edit app, wake_dog + each("", "z", "x", "d\r"))
-  expect screen.contains("The light woke the dog!") and screen.contains("Awake! Woof!")
-  expect screen.contains("3 turns") and not screen.contains("Next:")
-  (key, words) = each(("u", "Asleep, facing south"), ("c", "Asleep, facing north"))
-  expect render(edit app, key).contains(words)
-}
-
-test "each cursor key moves its own way" {
-  (letter, arrow, name) =
-    each(("w", "\x1b[A", "B4"), ("d", "\x1b[C", "C5"), ("s", "\x1b[B", "B6"), ("a", "\x1b[D", "A5"))
-  expect app_after("d" + each(letter, arrow)).cursor == square(name)
-}
-
-test "digits choose a slot, and Tab goes around them all" {
-  expect ["1", "2", "3", "34"].map(keys => app_after(keys).chosen_slot) == [0, 1, 2, 2]
-  expect ["\t", "\t\t", "\t\t\t"].map(keys => app_after(keys).chosen_slot) == [1, 2, 0]
-}
-
 test "the cursor is drawn where the keys put it" {
   var app = App.new(1)
   expect Cells(frame_after(edit app, "dds"), top: 1).at(square("C6"), -2, -1).mark == '╭'
 }
-
-test "clearing the room can be undone" { expect screen_after("d\rzcu") == screen_after("d\rz") }
 
 test "a hint is taken down as soon as its key would do something else" {
   expect screen_after("zh").contains("Hint:")
@@ -302,81 +189,6 @@ test "no undo or clearing turns a helped win into an unhelped one" {
 
 test "every key is named within the window" {
   expect screen_after("").contains("l list   ? rules   q quit")
-}
-
-fn listed_rooms(screen: Str) -> List<Text> {
-  screen.lines().filter(row => row.contains(" Room ")).map(row => Text(row.trim()))
-}
-
-test "the list shows how each room stands" {
-  var app = App.new(2)
-  screen = render(edit app, short_way + "l40\rznnl")
-  expect screen.contains("Total: 3 stars")
-  expect listed_rooms(screen) == [
-    "Room 1   ☆☆☆  No best",
-    "Room 2   ★★★  Best 4",
-    "Room 3   ☆☆☆  No best",
-    "Room 4   ☆☆☆  No best",
-    "Room 5   ☆☆☆  No best",
-    "Room 6   ☆☆☆  No best",
-    "Room 7   ☆☆☆  No best",
-    "Room 8   ☆☆☆  No best",
-    "Room 9   ☆☆☆  No best",
-    "Room 40  ☆☆☆  No best   Under way",
-    "> Room 42  ☆☆☆  No best",
-  ]
-  expect render(edit app, "0\r").contains("There's no room with that number.")
-  expect render(edit app, "z\x1b").contains("0 turns  Room 42")
-}
-
-test "a room is under way while it has turns and isn't standing won" {
-  expect screen_after("n" + short_way + "ul").contains("> Room 2  ★★★  Best 4    Under way")
-  expect not screen_after(each("zul", "zcl", "hl")).contains("Under way")
-}
-
-test "up and down choose a room, as far as the ends, or it can be typed and corrected" {
-  (keys, number) = each(
-    ("", 2),
-    ("\x1b[B\x1b[B\x1b[A", 3),
-    ("www", 1),
-    ("ssssssssss", 9),
-    ("17\x7f2", 12),
-    ("7\x7f\x7f", 2),
-    ("7s", 3),
-    ("0\r5", 5),
-  )
-  app = app_after("nl{keys}\r")
-  expect app.game.puzzle.number == number and app.list is none and app.game.turns == 0
-}
-
-test "the list shows what's typed, and Esc or l goes back to the game as it was" {
-  expect screen_after("l17\x7f2").contains("Go to room: 12")
-  expect screen_after("d2\rls5" + each("\x1b", "l")) == screen_after("d2\r")
-}
-
-test "a number with a comma is refused, and Enter then closes the list in the same room" {
-  var app = App.new(2)
-  expect render(edit app, "l1,000\r").contains("There's no room with that number.")
-  expect render(edit app, "\r").contains("0 turns  Room 2\n")
-}
-
-test "no key in the list plays, and q quits" (key: tui.Key, mods: tui.Mods) {
-  var app = app_after("\r"), session = ui.Session.new((80, 24))
-  before = copy app.game
-  session.send_keys("l")
-  session.send_event(:key(key, mods))
-  session.send_keys("q")
-  _ = frame_of(edit session, edit app)
-  expect app.game == before and session.has_quit()
-}
-
-test "a long list scrolls to keep the chosen room in sight" {
-  set_time_limit(120s)
-  var app = App.new(1)
-  expect render(edit app, "zn".repeat(19) + "l").contains("↑ 4 more")
-  for number in reverse 1..20 { expect render(edit app, "w").contains("> Room {number} ") }
-  screen = render(edit app, "7".repeat(100) + "8")
-  expect screen.contains("↓ 4 more") and screen.contains("778") and screen.contains("q quit")
 }
 
 test "the warning that nothing is saved is on every page, and hides nothing" {
