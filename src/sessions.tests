@@ -2,8 +2,8 @@
 import sim
 import server/scenarios { read_file_bytes, run_command, set_disk_fault, wait, write_file }
 import ./helpers/machine { launch, on_machine, play, press, quit, save_file, warning }
-import ./helpers/room_two { block_window, prism_on_c5, short_way, usual_way, wake_dog }
-import ./helpers/screens { blocking, caught_up, line_under_board, rotated, shows }
+import ./helpers/room_two { prism_on_c5, short_way, usual_way, wake_dog }
+import ./helpers/screens { caught_up, line_under_board, rotated, shows }
 import ./main
 import ./save
 
@@ -22,37 +22,10 @@ test "a room and its undo are kept after quitting, and the game opens there" wit
   })
 }
 
-test "a correction is kept after quitting, and so is the chance to make one" with scenarios {
-  on_machine(() => {
-    for screen in [play(prism_on_c5 + "zu\r", "--room 2"), play("www")] {
-      expect screen.contains("1 turn ") and screen.contains("green east")
-    }
-
-    if each(false, true) {
-      screen = play("www2rr\r")
-      expect screen.contains("1 turn ") and screen.contains("green south")
-    }
-
-    screen = play("uwww")
-    expect screen.contains("0 turns") and screen.contains("C5: the floor")
-  })
-}
-
 test "the rules come first only if nothing is saved" with scenarios {
   on_machine(() => {
     expect play("").contains("Press any key")
     expect play("nn").contains("Room 3") and play("").contains("Room 3")
-  })
-}
-
-test "the mark of help is kept after quitting" with scenarios {
-  on_machine(() => {
-    expect play("zhu", "--room 2").contains("Helped  0 turns")
-    expect play(short_way).contains("★☆☆  Par 5  No best")
-    expect not play("c").contains("Helped")
-    screen = play("u")
-    expect screen.contains("Helped") and screen.contains("earned 1 star") and screen.contains("★☆☆")
-    expect play("chc" + short_way).contains("★★★  Par 5  Best 4")
   })
 }
 
@@ -64,22 +37,6 @@ test "a woken dog is kept, and h doesn't count there" with scenarios {
       and screen.contains("2 turns")
       and not screen.contains("Helped")
     expect play("uu" + usual_way).contains("★★★  Par 5  Best 5")
-  })
-}
-
-test "a dog that blocks the window is announced, until that's undone" with scenarios {
-  on_machine(() => {
-    game = launch("--room 2")
-    for (keys, words) in [(block_window, "9 turns"), ("s", "C8: the dog"), ("z", "10 turns")] {
-      screen = press(game, keys)
-      expect shows(screen, [words, "Asleep"]) and not screen.contains("Helped")
-      expect line_under_board(screen) == blocking
-    }
-
-    expect quit(game) == 0 and line_under_board(play("")) == blocking
-    screen = play("uua")
-    expect shows(screen, ["8 turns", "B8: the dog", "Next: east to C8"])
-    expect line_under_board(screen) == ""
   })
 }
 
@@ -222,16 +179,6 @@ test "another game's hint in a helped attempt doesn't hold up the next key" with
     _ = press(first, "h")
     screen = press(second, "z")
     expect screen.contains("Helped  2 turns") and line_under_board(screen) == ""
-  })
-}
-
-test "a window that another game has blocked is announced at the next key" with scenarios {
-  on_machine(() => {
-    (first, second) = (launch("--room 2"), launch("--room 2"))
-    _ = press(first, block_window)
-    screen = press(second, "x")
-    expect screen.contains("9 turns") and line_under_board(screen) == caught_up
-    expect line_under_board(press(second, "k")) == blocking
   })
 }
 

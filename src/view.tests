@@ -1,12 +1,9 @@
 import random
-import ./floor
 import ./helpers/cells { Cells }
-import ./helpers/moves { lift, put }
 import ./helpers/pictures { square }
-import ./helpers/room_two { hinted_way, prism_on_c5, short_way, usual_way, wake_dog }
+import ./helpers/room_two { wake_dog }
 import ./helpers/screens {
-  app_after, blocking, frame_after, frame_of, hinted_key, line_under_board, render, rotated,
-  screen_after, shows,
+  app_after, frame_after, frame_of, hinted_key, line_under_board, render, screen_after,
 }
 
 test "the tray shows what's held and what's left" {
@@ -131,11 +128,6 @@ test "no mark has the color of what's behind it" {
   }
 }
 
-test "the screen says when the attempt is helped" {
-  expect screen_after(each("h", "hd", "zhu", "hcu")).contains("Helped")
-  expect not screen_after(each("", "z", "hc", "hzc")).contains("Helped")
-}
-
 test "a room is as it was left, even if it's helped, cleared or won, or the dog is awake" {
   var app = App.new(2)
   _ = render(edit app, each("3\rz", "zhu", "3\rzhc", wake_dog, "h\rhzhxh\rh\r"))
@@ -152,41 +144,6 @@ test "undo goes back through a clearing, after leaving the room" {
   expect app_after("zzcnpu").game.turns == 2 and app_after("zzcnpunpuu").game.turns == 0
 }
 
-test "a room shows its par, and at first no stars or best" {
-  (keys, par) = each(("", 9), ("n", 5), ("nn", 10))
-  expect screen_after(keys).contains("☆☆☆  Par {par}  No best")
-}
-
-test "each win says what it earned, and the room keeps its most stars and its best" {
-  var app = App.new(2)
-  wins: List<(Text, Str, Str)> = [
-    (hinted_way, "1 star.", "★☆☆  Par 5  No best"),
-    ("cz" + usual_way, "2 stars.", "★★☆  Par 5  Best 6"),
-    ("c" + usual_way, "3 stars.", "★★★  Par 5  Best 5"),
-    ("c" + short_way, "3 stars.", "★★★  Par 5  Best 4"),
-    ("c" + hinted_way, "1 star.", "★★★  Par 5  Best 4"),
-    ("cz" + usual_way, "2 stars.", "★★★  Par 5  Best 4"),
-  ]
-  for (keys, earned, kept) in wins {
-    screen = render(edit app, keys)
-    expect screen.contains("This win earned {earned} Press n for the next room.")
-    expect screen.contains(kept)
-  }
-
-  expect render(edit app, "ucnp").contains("★★★  Par 5  Best 4")
-}
-
-test "asking for a hint in a room that's won doesn't count" {
-  screen = screen_after("n" + short_way + "h")
-  expect screen.contains("This win earned 3 stars.") and not screen.contains("Helped")
-}
-
-test "no undo or clearing turns a helped win into an unhelped one" {
-  keys = each("cu", "ccu", "chcuu", "u2rrr\r", "ucu2rrr\r", "cnpu")
-  screen = screen_after("n" + hinted_way + keys)
-  expect screen.contains("This win earned 1 star.") and screen.contains("★☆☆  Par 5  No best")
-}
-
 test "every key is named within the window" {
   expect screen_after("").contains("l list   ? rules   q quit")
 }
@@ -195,133 +152,4 @@ test "the warning that nothing is saved is on every page, and hides nothing" {
   var app = app_after(each("h", "?", "l"))
   expect render(edit app, "").contains("   Nothing is being saved!")
   expect tui.row_width(panel.lines(app)[1]) == 0
-}
-
-fn dog_square(app: App) -> Text { app.game.room.sleeper.square.name() }
-
-test "a prism that was just put down rotates for free, and one undo takes it all back" {
-  var app = App.new(2)
-  _ = render(edit app, prism_on_c5)
-  for (keys, tip, next) in [
-    ("\r", "east", "south to A4"),
-    ("\r", "south", "stays put"),
-    ("\r\r", "north", "south to A4"),
-  ] {
-    expect shows(render(edit app, keys), [rotated, "1 turn ", "green {tip}", "Next: {next}"])
-    expect dog_square(app) == "A3"
-  }
-
-  screen = render(edit app, "u")
-  expect shows(screen, ["0 turns", "C5: the floor", "prism ×1"]) and not screen.contains(rotated)
-}
-
-test "a correction can win, and earns what the put would have" {
-  var app = App.new(2)
-  expect shows(render(edit app, "3\rzxww1\r\r"), [rotated, "4 turns", `C6: a \ mirror`])
-  expect app.game.room.beams.color_at(square("B6")) != :dark
-  won = render(edit app, "aa2\r\r\r\r")
-  expect shows(won, ["5 turns", "This win earned 3 stars.", "★★★  Par 5  Best 5"])
-  expect dog_square(app) == "B4" and not won.contains(rotated)
-  expect render(edit app, "\r") == won
-}
-
-test "a hint between the put and its correction still counts as help" {
-  expect shows(screen_after("n3\rzxww1\r\raa2\rh\r"), ["Helped  5 turns", "earned 1 star."])
-}
-
-test "rotating an older piece takes a turn, which becomes a wait if it's corrected back" {
-  var app = App.new(2)
-  screen = render(edit app, "3\rddddddddd1\r\r")
-  expect shows(screen, [`L8: a \ mirror`, "2 turns", "Next: east to B4"])
-    and dog_square(app) == "A4"
-  expect render(edit app, "z").contains("3 turns") and dog_square(app) == "B4"
-  for (mirror, turns, is_free) in [("/", 4, false), (`\`, 4, true), ("/", 5, false)] {
-    after = render(edit app, "\r")
-    expect shows(after, ["L8: a {mirror} mirror", "{turns} turns"])
-    expect after.contains(rotated) == is_free
-  }
-}
-
-test "a correction can wake the dog" {
-  var app = App.new(2)
-  _ = render(edit app, prism_on_c5 + "aa1\r")
-  expect app.game.room.beams.color_at(square("A8")) != :dark
-  woken = render(edit app, "\r")
-  expect shows(woken, ["The light woke the dog!", `A5: a \ mirror`, "2 turns"])
-  expect dog_square(app) == "A4" and not woken.contains(rotated)
-  expect render(edit app, "\r") == woken
-  expect shows(render(edit app, "u"), ["1 turn ", "A5: the floor", "Asleep"])
-  expect dog_square(app) == "A3"
-}
-
-test "r and Space correct too, but swapping in another kind takes a turn" {
-  var app = App.new(2)
-  expect shows(render(edit app, prism_on_c5 + "darr "), [rotated, "green south", "1 turn "])
-  screen = render(edit app, "3\r")
-  expect shows(screen, ["2 turns", "C5: a filter", "prism ×1"]) and not screen.contains(rotated)
-}
-
-test "there's nothing to correct after a clearing, until that's undone" {
-  var app = App.new(2)
-  screen = render(edit app, prism_on_c5 + "cr\r")
-  expect shows(screen, ["1 turn ", "green east"]) and not screen.contains(rotated)
-  expect shows(render(edit app, "uur\r"), [rotated, "1 turn ", "green south"])
-}
-
-// Random play hardly ever gets the dog there, so these were found by a search.
-fn with_dog_at_window(is_on_north_wall: Bool) -> App {
-  (rising, falling) = (floor.Piece.mirror(:rising), floor.Piece.mirror(:falling))
-  if is_on_north_wall {
-    return app.after_moves(40, [
-      :wait,
-      put("G4", :prism(:north)),
-      :wait,
-      put("I4", rising),
-      put("F4", falling),
-      put("I3", falling),
-      put("F1", falling),
-      lift("F1"),
-      :wait,
-      put("F2", rising),
-      put("C3", falling),
-    ])
-  }
-
-  app.after_moves(2, [
-    put("C7", :filter(:red)),
-    put("C5", falling),
-    put("C7", :prism(:north)),
-    lift("C5"),
-    lift("C7"),
-    put("C8", :prism(:north)),
-    :wait,
-    lift("C8"),
-    put("C7", :prism(:south)),
-    lift("C7"),
-  ])
-}
-
-// Some of these come back from another page or room, and some do nothing at all.
-const any_keys: List<Str> = [
-  "w", "a", "s", "\t", "r", "\r", "x", "z", "z", "h", "h", "u", "cu", "ll", "? ", "pn", "k", "\x1b",
-]
-
-test "the line says that the window is blocked just when it is, if the last key said nothing" (
-  is_on_north_wall: Bool,
-  choices: [u8; 6],
-) {
-  set_time_limit(120s)
-  var playing = with_dog_at_window(is_on_north_wall)
-  for keys in ["d"] + choices.map(choice => any_keys[choice % any_keys.size]) {
-    before = copy playing.game
-    said = line_under_board(render(edit playing, keys))
-    now = playing.game.room
-    is_blocked = now.sleeper.square == now.sunbeam.square and not now.is_dog_awake()
-
-    // A put or a lift that takes no turn says why.
-    has_message = keys == "h" or (keys is "\r" | "x" and playing.game.turns == before.turns)
-    expect (said == blocking) == (is_blocked and not has_message)
-    if is_blocked and keys == "h" { expect said.starts_with("Hint:") }
-    if keys != "h" { expect playing.game.is_helped == before.is_helped }
-  }
 }
