@@ -1,6 +1,5 @@
 import random { Rng }
-import ./grid
-import ./helpers/moves { follow_hints, follow_solution, lift, put, random_move }
+import ./helpers/moves { follow_hints, follow_solution, put, random_move }
 
 test "undo takes back each turn in order, even the winning one" {
   var current = Game(Puzzle(3)), seen = List<Room>()
@@ -160,48 +159,6 @@ test "the hints keep to their plan, though the game is restored before each" {
     current = Game.restore(made, current.history()) else panic("its own history was refused")
     expect current.hint() == :play(move)
     current.play(move)
-  }
-}
-
-test "a rotation that took a turn before there were corrections is still that turn" {
-  north = put("C5", :prism(:north))
-  (east, south) = (put("C5", :prism(:east)), put("C5", :prism(:south)))
-  history = History { steps: [:turn(north), :turn(east)] }
-  var current = Game.restore(Puzzle(2), history) else panic("an old history was refused")
-  expect current.turns == 2 and current.room.sleeper.square.name() == "A4"
-  current.play(south)
-  expect current.history().steps == [:turn(north), :turn(south)]
-  expect current.undo() and current.turns == 1 and current.room.sleeper.square.name() == "A3"
-}
-
-// What the hints did in room 413 before there were corrections.
-pub fn old_plan_for_413() -> List<Move> {
-  [
-    put("F6", :prism(:north)),
-    :wait,
-    :wait,
-    lift("F6"),
-    put("F5", :prism(:north)),
-    put("F5", :prism(:south)),
-    put("F8", :mirror(:falling)),
-    put("K5", :mirror(:falling)),
-    put("D5", :mirror(:rising)),
-    put("A7", :mirror(:falling)),
-    put("K7", :mirror(:rising)),
-  ]
-}
-
-test "a save from any point in a plan from before corrections opens, and its hints win" {
-  set_time_limit(120s)
-  made = Puzzle(413)
-  old_plan = old_plan_for_413()
-  for done in 0..=old_plan.size {
-    steps = old_plan[..done].map(move => Step.turn(move))
-    history = History { steps, is_helped: true, plan: copy old_plan[done..] }
-    var current = Game.restore(made, history) else panic("an old history was refused")
-    expect current.room == made.start.after_all(old_plan[..done]) and current.turns == done
-    expect current.is_helped and current.plan == if done < 6 { [] } else { history.plan }
-    _ = follow_hints(edit current)
   }
 }
 

@@ -1,5 +1,4 @@
-import ./helpers/moves { lift, won_game }
-import ./puzzle { Puzzle }
+import ./helpers/moves { won_game }
 
 fn after_waits(count: Size) -> Game {
   var current = Game(Puzzle(2))
@@ -55,18 +54,7 @@ test "a hint doesn't displace the turns that another game has taken since" {
   expect both(behind, ahead) == ahead
 }
 
-// No game could have left room 3 like this, since there's nothing there to lift.
-pub fn with_impossible_room() -> Progress {
-  history = Frozen.of(History { steps: [:turn(lift("A1"))] })
-  position = Position { history, changed_at: Moment.from_seconds(1) }
-  Progress { entries: Map.of_pairs([(3, Entry { position })]) }
-}
-
-// Room 413 won in 12 turns, as it was kept before there were corrections, when its par was 11.
-pub fn with_old_win(is_cleared: Bool) -> Progress {
-  var steps = [game.Step.turn(:wait)] + game.old_plan_for_413().map(move => game.Step.turn(move))
-  if is_cleared { steps.push(:clearing(false)) }
-  position = Position { history: Frozen.of(History { steps }), changed_at: Moment.from_seconds(1) }
-  entry = Entry { position, has_had_turn: true, score: Score { stars: 2, best: 12 } }
-  Progress { entries: Map.of_pairs([(413, entry)]) }
+// For tests of saves that today's game wouldn't write.
+pub fn with_only(number: RoomNumber, take entry: Entry) -> Progress {
+  Progress { entries: Map.of_pairs([(number, entry)]) }
 }

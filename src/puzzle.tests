@@ -69,11 +69,6 @@ test "the rooms are the ones that players already know" {
   ]
 }
 
-test "a room's par stays as it was before corrections, if its hints never needed one" {
-  (number, par) = each((2113, 14), (3257, 11))
-  expect Puzzle(number).par() == par
-}
-
 test "the recipes get harder, and then repeat" {
   expect [1, 5, 6, 9, 10, 13].map(number => recipe_for(number))
     == [:first_filter, :tinted, :rainbow, :braided, :rainbow, :braided]

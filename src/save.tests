@@ -38,8 +38,6 @@ test "a save is written in the very bytes that an earlier build wrote for it" {
   expect encode(decode(from_earlier_build())) == from_earlier_build()
 }
 
-pub fn forged() -> List<u8> { encode(progress.with_impossible_room()) }
-
 pub fn in_folder(take folder: Path) -> Save { Save { folder } }
 
-pub fn with_old_win(is_cleared: Bool) -> List<u8> { encode(progress.with_old_win(is_cleared)) }
+pub fn contents_for(progress: Progress) -> List<u8> { encode(progress) }

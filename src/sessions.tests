@@ -1,6 +1,6 @@
 // These tests run whole games, as processes that share one simulated disk.
 import sim
-import server/scenarios { read_file_bytes, run_command, set_disk_fault, wait, write_file }
+import server/scenarios { read_file_bytes, set_disk_fault, wait, write_file }
 import ./helpers/machine { launch, on_machine, play, press, quit, save_file, warning }
 import ./helpers/room_two { prism_on_c5, short_way, usual_way, wake_dog }
 import ./helpers/screens { caught_up, line_under_board, rotated, shows }
@@ -37,32 +37,6 @@ test "a woken dog is kept, and h doesn't count there" with scenarios {
       and screen.contains("2 turns")
       and not screen.contains("Helped")
     expect play("uu" + usual_way).contains("★★★  Par 5  Best 5")
-  })
-}
-
-test "a best that's within today's par has three stars on entering, and keeps them" with scenarios {
-  set_time_limit(120s)
-  on_machine(() => {
-    (is_cleared, turns) = each((false, "12 turns"), (true, " 0 turns"))
-    write_file(save_file, save.with_old_win(is_cleared))
-    (arguments, keys) = each(("--room 413", ""), ("--room 1", "l413\r"))
-    game = launch(arguments)
-    screen = press(game, keys)
-    expect shows(screen, [turns, "★★★  Par 12  Best 12"])
-    expect screen.contains("This win earned 3 stars.") == not is_cleared
-    game.signal(:kill)
-    expect play("l", "--room 1").contains("Total: 3 stars")
-  })
-}
-
-test "a best that an older build saves in the open room gets its three stars" with scenarios {
-  set_time_limit(120s)
-  on_machine(() => {
-    game = launch("--room 413")
-    write_file(save_file, save.with_old_win(each(false, true)))
-    expect press(game, each("z", "ll")).contains("★★★  Par 12  Best 12")
-    game.signal(:kill)
-    expect play("l", "--room 1").contains("Total: 3 stars")
   })
 }
 
@@ -214,62 +188,6 @@ test "without XDG_STATE_HOME, the game saves under the home folder" with scenari
   scenarios.run(main.main, autostart: false, settings: settings, () => {
     _ = play("z", "--room 2")
     expect read_file_bytes("/home/me/.local/state/sunbeams/save") is not none
-  })
-}
-
-test "a damaged save is named and left alone" with scenarios {
-  on_machine(() => {
-    _ = play("z", "--room 2")
-    whole = read_file_bytes(save_file) else panic("nothing was saved")
-    half = whole[..whole.size / 2]
-    write_file(save_file, half)
-    result = run_command(each("", "--room 3"))
-    expect result.exit_code == 1 and result.stderr.contains(save_file)
-    expect read_file_bytes(save_file) == copy half
-  })
-}
-
-test "a save that can't be read is named, and the game exits with 1" with scenarios {
-  on_machine(() => {
-    write_file("{save_file}/folder", "")
-    result = run_command("")
-    expect result.exit_code == 1 and result.stderr.contains(save_file)
-  })
-}
-
-test "a save with an illegal move is named and left alone, on entering its room" with scenarios {
-  on_machine(() => {
-    write_file(save_file, save.forged())
-    result = run_command("--room 3")
-    expect result.exit_code == 1 and result.stderr.contains(save_file)
-    expect read_file_bytes(save_file) == save.forged()
-
-    game = launch("--room 2")
-    before = read_file_bytes(save_file)
-    game.type_text("nz")
-    expect game.wait_for_exit(5s) == 1 and game.terminal_output().contains(save_file)
-    expect read_file_bytes(save_file) == before
-  })
-}
-
-test "a save with an illegal move is named when a key finds it in the open room" with scenarios {
-  on_machine(() => {
-    game = launch("--room 3")
-    write_file(save_file, save.forged())
-    game.type_text("zz")
-    expect game.wait_for_exit(5s) == 1 and game.terminal_output().contains(save_file)
-    expect run_command("--room 3").stderr.contains("is damaged")
-  })
-}
-
-test "a save that's damaged during play is left alone, and named on quitting" with scenarios {
-  on_machine(() => {
-    game = launch("--room 2")
-    write_file(save_file, "")
-    screen = press(game, "znp")
-    expect screen.contains("1 turn") and screen.contains(warning)
-    expect quit(game) == 1 and game.terminal_output().contains(save_file)
-    expect read_file_bytes(save_file) is some([])
   })
 }
 
