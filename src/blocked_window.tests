@@ -1,6 +1,6 @@
 // The warning that the dog is asleep on the square where the sunbeam comes in.
 import server/scenarios
-import ./app { App }
+import ./app { App, play_moves }
 import ./floor
 import ./helpers/machine { launch, on_machine, play, press, quit }
 import ./helpers/moves { lift, put }
@@ -36,8 +36,9 @@ test "a window that another game has blocked is announced at the next key" with 
 // Random play hardly ever gets the dog there, so these were found by a search.
 fn with_dog_at_window(is_on_north_wall: Bool) -> App {
   (rising, falling) = (floor.Piece.mirror(:rising), floor.Piece.mirror(:falling))
+  var playing = App(if is_on_north_wall { 40 } else { 2 })
   if is_on_north_wall {
-    return app.after_moves(40, [
+    play_moves(edit playing, [
       :wait,
       put("G4", :prism(:north)),
       :wait,
@@ -50,20 +51,22 @@ fn with_dog_at_window(is_on_north_wall: Bool) -> App {
       put("F2", rising),
       put("C3", falling),
     ])
+  } else {
+    play_moves(edit playing, [
+      put("C7", :filter(:red)),
+      put("C5", falling),
+      put("C7", :prism(:north)),
+      lift("C5"),
+      lift("C7"),
+      put("C8", :prism(:north)),
+      :wait,
+      lift("C8"),
+      put("C7", :prism(:south)),
+      lift("C7"),
+    ])
   }
 
-  app.after_moves(2, [
-    put("C7", :filter(:red)),
-    put("C5", falling),
-    put("C7", :prism(:north)),
-    lift("C5"),
-    lift("C7"),
-    put("C8", :prism(:north)),
-    :wait,
-    lift("C8"),
-    put("C7", :prism(:south)),
-    lift("C7"),
-  ])
+  playing
 }
 
 // Some of these come back from another page or room, and some do nothing at all.

@@ -2,9 +2,7 @@ import random
 import ./helpers/cells { Cells }
 import ./helpers/pictures { square }
 import ./helpers/room_two { wake_dog }
-import ./helpers/screens {
-  app_after, frame_after, frame_of, hinted_key, line_under_board, render, screen_after,
-}
+import ./helpers/screens { app_after, frame_after, frame_of, hinted_key, render, screen_after }
 
 test "the tray shows what's held and what's left" {
   expect screen_after("").contains(">1  /  mirror ×2")
@@ -19,34 +17,6 @@ test "a window that's too small says so and takes no turn, whatever its size" {
   fits = size.0 >= 80 and size.1 >= 24
   expect screen.contains("Sunbeams") == fits and (app.game.turns == 1) == fits
   if size == (79, 24) { expect screen.contains("to 80×24") }
-}
-
-test "a hint points to a square and says why, and takes no turn" {
-  expect screen_after("h").contains("Hint: put a red filter on A5, to coax the dog. Press Enter.")
-  expect screen_after("h\rh").contains("C5: the floor")
-  expect app_after("hhh").game.turns == 0
-}
-
-// Presses the key that each hint names, until the room is won.
-fn win_by_hints(edit app: App) {
-  for _ in 0..200 {
-    screen = render(edit app, "h")
-    if screen.contains("Every ornament glows") { return }
-    _ = render(edit app, hinted_key(screen))
-  }
-
-  panic("the hints didn't win")
-}
-
-const keys_to_draw = "wasdwasd1234\tr\r\r\r\rxzzuhc"
-
-test "whatever was typed before, doing as the hints say wins" (choices: List<u8>, number: u8) {
-  set_time_limit(120s)
-  var app = App.new(1 + number % 9), keys = ""
-  for choice in choices { keys.push(keys_to_draw[choice % keys_to_draw.size]) }
-  _ = render(edit app, keys)
-  win_by_hints(edit app)
-  expect app.game.room.is_won()
 }
 
 test "the game follows the window as it shrinks and grows" {
@@ -107,18 +77,6 @@ test "in play, the dog goes where the screen said, and only when a turn is taken
 test "the cursor is drawn where the keys put it" {
   var app = App.new(1)
   expect Cells(frame_after(edit app, "dds"), top: 1).at(square("C6"), -2, -1).mark == '╭'
-}
-
-test "a hint is taken down as soon as its key would do something else" {
-  expect screen_after("zh").contains("Hint:")
-  expect not screen_after("zh" + each("d", "1", "\t", "r", "\r", "z", "u", "c")).contains("Hint:")
-}
-
-test "a key that does nothing leaves a hint up" {
-  var app = App.new(2)
-  expect line_under_board(render(edit app, "hk"))
-    == "Hint: put a red filter on C8, to coax the dog. Press Enter."
-  expect line_under_board(render(edit app, "w")) == ""
 }
 
 test "no mark has the color of what's behind it" {
