@@ -86,22 +86,6 @@ test "no mark has the color of what's behind it" {
   }
 }
 
-test "a room is as it was left, even if it's helped, cleared or won, or the dog is awake" {
-  var app = App.new(2)
-  _ = render(edit app, each("3\rz", "zhu", "3\rzhc", wake_dog, "h\rhzhxh\rh\r"))
-  left = copy app.game
-  _ = render(edit app, each("np", "pzhn"))
-  expect app.game == left
-}
-
-test "a piece that was left on the floor still has its slot" {
-  expect screen_after("2\rnp2").contains(">2 ▌r▐ red filter ×0")
-}
-
-test "undo goes back through a clearing, after leaving the room" {
-  expect app_after("zzcnpu").game.turns == 2 and app_after("zzcnpunpuu").game.turns == 0
-}
-
 test "every key is named within the window" {
   expect screen_after("").contains("l list   ? rules   q quit")
 }

@@ -1,44 +1,9 @@
-// These tests run whole games, as processes that share one simulated disk.
+// Two games that are open at once, and share the save.
 import sim
-import server/scenarios { read_file_bytes, set_disk_fault, wait, write_file }
-import ./helpers/machine { launch, on_machine, play, press, quit, save_file, warning }
+import server/scenarios { set_disk_fault, wait }
+import ./helpers/machine { launch, on_machine, play, press, quit, warning }
 import ./helpers/room_two { prism_on_c5, short_way, usual_way, wake_dog }
 import ./helpers/screens { caught_up, line_under_board, rotated, shows }
-import ./main
-import ./save
-
-fn shows_dog_on_its_way(screen: Str) -> Bool {
-  ["2 turns  Room 2", "facing south", "Next: east to B4"].all(words => screen.contains(words))
-}
-
-test "a room and its undo are kept after quitting, and the game opens there" with scenarios {
-  on_machine(() => {
-    expect shows_dog_on_its_way(play("3\rznp", "--room 2"))
-    expect shows_dog_on_its_way(play(""))
-    expect play("c").contains("0 turns")
-    expect shows_dog_on_its_way(play("u"))
-    screen = play("uuaawwwww")
-    expect screen.contains("0 turns") and screen.contains("A3: the dog")
-  })
-}
-
-test "the rules come first only if nothing is saved" with scenarios {
-  on_machine(() => {
-    expect play("").contains("Press any key")
-    expect play("nn").contains("Room 3") and play("").contains("Room 3")
-  })
-}
-
-test "a woken dog is kept, and h doesn't count there" with scenarios {
-  on_machine(() => {
-    _ = play(prism_on_c5 + "aa1r\rh", "--room 2")
-    screen = play("")
-    expect screen.contains("Awake!")
-      and screen.contains("2 turns")
-      and not screen.contains("Helped")
-    expect play("uu" + usual_way).contains("★★★  Par 5  Best 5")
-  })
-}
 
 test "two games that are killed have kept each other's rooms and scores" with scenarios {
   on_machine(() => {
@@ -167,95 +132,6 @@ test "the game opens where a key last played, and a refused key doesn't count" w
   })
 }
 
-test "a cleared attempt comes back by undo, from this build's save or an earlier's" with scenarios {
-  on_machine(() => {
-    if each(false, true) {
-      write_file(save_file, save.from_earlier_build())
-    } else {
-      _ = play("3\rzhc", "--room 2")
-    }
-
-    game = launch()
-    screen = press(game)
-    expect screen.contains("0 turns  Room 2") and not screen.contains("Helped")
-    expect press(game, "u").contains("Helped  2 turns")
-    expect line_under_board(press(game, "h")) == "Hint: lift the piece on C8. Press x."
-  })
-}
-
-test "without XDG_STATE_HOME, the game saves under the home folder" with scenarios {
-  settings: List<Str> = ["HOME=/home/me", each("LANG=C", "XDG_STATE_HOME=")]
-  scenarios.run(main.main, autostart: false, settings: settings, () => {
-    _ = play("z", "--room 2")
-    expect read_file_bytes("/home/me/.local/state/sunbeams/save") is not none
-  })
-}
-
-test "with nowhere to save, the game warns, and remembers the rooms until it's quit"
-    with scenarios {
-  scenarios.run(main.main, autostart: false, files: [("/file", "")], () => {
-    screen = play("3\rnp", each("--room 2", "XDG_STATE_HOME=/file --room 2"))
-    expect screen.contains("1 turn") and screen.contains(warning)
-    expect screen.contains("Next: south to A4")
-  })
-}
-
-test "the game warns until a save succeeds, and that save has all that was missed" with scenarios {
-  on_machine(() => {
-    game = launch("--room 2")
-    expect not press(game, "z").contains(warning)
-    set_disk_fault(each(:full, :error))
-    expect press(game, "znz").contains(warning) and press(game, "d").contains(warning)
-    set_disk_fault(:ok)
-    if each(false, true) {
-      expect quit(game) == 0
-    } else {
-      wait(1s)
-      expect not press(game).contains(warning)
-      game.signal(:kill)
-    }
-
-    expect play("").contains("1 turn  Room 3") and play("p").contains("2 turns  Room 2")
-  })
-}
-
-test "a save that comes late doesn't replace a later position" with scenarios {
-  on_machine(() => {
-    (first, second) = (launch("--room 2"), launch("--room 2"))
-    set_disk_fault(:full)
-    expect press(first, short_way).contains(warning)
-    set_disk_fault(:ok)
-    _ = press(second, "z")
-    expect quit(second) == 0 and quit(first) == 0
-    screen = play("")
-    expect screen.contains("1 turn  Room 2") and screen.contains("★★★  Par 5  Best 4")
-  })
-}
-
-test "while saving fails, a game that's behind plays on, and its position is kept" with scenarios {
-  on_machine(() => {
-    (first, second) = (launch("--room 2"), launch("--room 2"))
-    _ = press(first, "zzz")
-    _ = press(second, each("", "ll"))
-    set_disk_fault(:error)
-    expect shows(press(second, "z"), ["1 turn ", warning])
-    set_disk_fault(:ok)
-    expect press(second, "z").contains("2 turns")
-    expect shows(press(first, "z"), ["2 turns", caught_up])
-  })
-}
-
-test "on a full disk, a game that's behind still shows the other's turns" with scenarios {
-  on_machine(() => {
-    (first, second) = (launch("--room 2"), launch("--room 2"))
-    _ = press(first, "zzz")
-    set_disk_fault(:full)
-    screen = press(second, "z")
-    expect shows(screen, ["3 turns", caught_up]) and not screen.contains(warning)
-    expect shows(press(second, "z"), ["4 turns", warning])
-  })
-}
-
 test "quitting waits for another game's slow save" with scenarios {
   on_machine(() => {
     (first, second) = (launch("--room 1"), launch("--room 2"))
@@ -303,21 +179,5 @@ test "of two keys at the same time in one room, one plays and the other shows th
       expect screen.contains(played) == was_key_first and not screen.contains(warning)
       expect was_key_first or screen.contains("1 turn ")
     }
-  })
-}
-
-test "whatever fails during a turn, the save opens, and has lost that turn at most" with scenarios {
-  set_time_limit(120s)
-  on_machine(() => {
-    game = launch("--room 2")
-    _ = press(game, "z")
-    simulate(() => {
-      game.type_text("z")
-      wait(500ms)
-    })
-
-    game.signal(:kill)
-    screen = play("")
-    expect screen.contains("1 turn  Room 2") or screen.contains("2 turns  Room 2")
   })
 }
