@@ -6,7 +6,6 @@ import ./helpers/moves { follow_hints, lift, put }
 import ./helpers/screens { shows }
 import ./progress { Entry, Position }
 import ./puzzle { Puzzle }
-import ./room { Move }
 import ./save
 import ./score { Score }
 
@@ -46,7 +45,7 @@ test "a save from any point in a plan from before corrections opens, and its hin
     steps = old_plan[..done].map(move => Step.turn(move))
     history = History { steps, is_helped: true, plan: copy old_plan[done..] }
     var current = Game.restore(made, history) else panic("an old history was refused")
-    expect current.room == made.start.after_all(old_plan[..done]) and current.turns == done
+    expect current.room == after_all(made.start, old_plan[..done]) and current.turns == done
     expect current.is_helped and current.history().plan == if done < 6 { [] } else { history.plan }
     _ = follow_hints(edit current)
   }

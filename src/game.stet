@@ -1,4 +1,5 @@
 // One room in play, with the turns so far.
+import ./before_corrections
 import ./grid { Square }
 import ./puzzle { Puzzle }
 import ./room { Move, Refusal, Room }
@@ -238,13 +239,15 @@ pub fn Game.restore(puzzle: Puzzle, history: History) -> Game? {
   }
 
   game.is_helped = history.is_helped
-  if history.plan.is_empty() or game.scene().is_won_by(history.plan) {
-    game.plan = history.plan
-    return game
-  }
+  game.plan = try game.usable_plan(history.plan)
+  game
+}
 
-  // A plan from then may need such a turn too. That isn't damage, and the next hint plans afresh.
-  if game.room.after_all(history.plan) is some(end) and end.is_won() { game } else { none }
+// Returns a saved plan if it wins from here, and none if no build could have made it. One that only
+// won before there were corrections is dropped, so that the next hint plans afresh.
+fn Game.usable_plan(self, saved: [Move]) -> List<Move>? {
+  if saved.is_empty() or @scene().is_won_by(saved) { return copy saved }
+  if before_corrections.is_won_by(@room, saved) { [] } else { none }
 }
 
 // Returns the first move of a way to win, or says to undo if none is found. Undoing leads back to

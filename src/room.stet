@@ -188,7 +188,8 @@ pub spec fn Room.keeps_fixtures_of(self, earlier: Room) -> Bool {
   }
 }
 
-// Plays one turn. The move and the dog's step happen together, and then the light is traced.
+// Plays one turn. The move and the dog's step happen together, and then the light is traced. A
+// player's move goes by `Scene.after`, which first decides whether it's a turn or a correction.
 pub fn Room.after(self, move: Move) -> Room {
   claim terminates
   claim never panics except ["deep recursion"]
@@ -245,18 +246,6 @@ fn return_to_tray(edit tiles: Floor, edit tray: List<Kind>, square: Square) {
 pub fn Room.will_waiting_wake_dog(self) -> Bool {
   next = @after(:wait) catch _ { return false }
   next.is_dog_awake()
-}
-
-// Returns the room after a whole turn for each of these moves, or none if one is refused.
-pub fn Room.after_all(self, moves: [Move]) -> Room? {
-  claim if result is some(end) { end.keeps_fixtures_of(self) }
-
-  var room = self
-  for move in moves {
-    room = room.after(move) catch _ { return none }
-  }
-
-  room
 }
 
 // Whether some ornament has only walls, furniture and the dog around it.

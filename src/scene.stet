@@ -1,4 +1,5 @@
 // A room and its last turn, which together say whether a move is a new turn or a correction.
+// This is today's rule, which the keys, the hints and the solver's search all play by.
 import ./grid { Square }
 import ./room { Move, Refusal, Room }
 
@@ -65,7 +66,7 @@ pub spec fn Scene.is_way_to_win(self, moves: [Move]) -> Bool {
 }
 
 // Returns the scene after all of these moves, or none if one is refused.
-fn Scene.after_all(self, moves: [Move]) -> Scene? {
+pub fn Scene.after_all(self, moves: [Move]) -> Scene? {
   claim (result is some(end) and end.room.is_won()) == @is_way_to_win(moves)
   claim if result is some(end) { end.room.keeps_fixtures_of(@room) }
 

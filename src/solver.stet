@@ -1,6 +1,7 @@
 // Finds the moves that win a room, given a layout that lights it once the dog is out of the way.
 // It tries to build that layout, and if the dog prevents that, to lure the dog somewhere else
 // first.
+import ./before_corrections
 import ./dog { Dog }
 import ./floor { Kind, Piece, Placement }
 import ./grid
@@ -12,25 +13,31 @@ import ./scene { Scene }
 const max_lures = 3
 const max_waits = 6
 
-// Some moves, and the scene that they lead to.
-type Attempt { scene: Scene, moves: List<Move> = [] }
+type Rule = today | before_corrections
 
-// How a replay takes a move that rotates the piece which was just put down.
-type Rotations = corrections | whole_turns
+// Some moves, and the scene that they lead to. Only `pruned` plays any by the old rule.
+type Attempt { scene: Scene, moves: List<Move> = [], rule: Rule = :today }
 
 // Returns none if the search finds nothing, which doesn't show that there's no way.
 pub fn solve(start: Scene, goal: [Placement], reach: Reach = :around_pieces) -> List<Move>? {
   claim terminates
   claim if result is some(moves) { start.is_way_to_win(moves) }
 
-  found = try search(start, goal, reach)
-
-  // Counting each rotation as a turn can open a way to fewer moves, in which none is left. If
-  // one is, Enter would make it a correction and the dog would miss a step, so that way is no use.
-  var moves = without_needless_moves(start, found, :whole_turns)
-  if has_correction(start, moves) { moves = without_needless_moves(start, found) }
+  moves = pruned(start, try search(start, goal, reach))
   if not start.is_won_by(moves) { panic("the search only plays moves that the rules allow") }
   moves
+}
+
+// A solution's length is its room's par, and the pars that players know depend on trying the old
+// rule first. Counting each rotation as a turn can open a way to fewer moves, so room 2113's par is
+// 14, and would be 17 by today's rule alone.
+fn pruned(start: Scene, found: [Move]) -> List<Move> {
+  by_old_rule = Attempt { scene: start, rule: :before_corrections }.without_needless_moves(found)
+
+  // With no correction among them, the moves do the same by either rule. With one, the dog would
+  // miss a step today.
+  if not has_correction(start, by_old_rule) { return by_old_rule }
+  Attempt { scene: start }.without_needless_moves(found)
 }
 
 fn has_correction(start: Scene, moves: [Move]) -> Bool {
@@ -185,12 +192,15 @@ fn Attempt.after_gentlest(self, moves: [Move]) -> Attempt? {
 }
 
 fn Attempt.after(self, move: Move) -> Attempt? {
-  next = @scene.after(move) catch _ { return none }
-  if next.room.is_dog_awake() {
-    none
-  } else {
-    Attempt { scene: next, moves: (copy @moves) + [move] }
+  next = match @rule {
+    :today => @scene.after(move)
+    :before_corrections => before_corrections.after(@scene, move)
+  } catch _ {
+    return none
   }
+
+  if next.room.is_dog_awake() { return none }
+  Attempt { scene: next, moves: (copy @moves) + [move], rule: @rule }
 }
 
 // A wait is less to ask of the player than a lift, and a lift less than a put.
@@ -203,13 +213,9 @@ fn effort(moves: [Move]) -> Int {
 }
 
 // Drops moves until none can be spared, so that a hint never asks for busywork.
-fn without_needless_moves(
-  start: Scene,
-  take found: List<Move>,
-  rotations: Rotations = :corrections,
-) -> List<Move> {
-  var moves = found
-  while easier_win(start, moves, rotations) is some(easier) {
+fn Attempt.without_needless_moves(self, found: [Move]) -> List<Move> {
+  var moves = copy found
+  while @easier_win(moves) is some(easier) {
     decreases effort(moves)
 
     moves = easier
@@ -218,14 +224,14 @@ fn without_needless_moves(
   moves
 }
 
-fn easier_win(start: Scene, moves: [Move], rotations: Rotations) -> List<Move>? {
+fn Attempt.easier_win(self, moves: [Move]) -> List<Move>? {
   claim if result is some(easier) { effort(easier) < effort(moves) }
 
   for waits_if_stuck in [false, true] {
     for at, move in moves {
       for instead in stand_ins(move) {
         changed = (copy moves[..at]) + instead + moves[at + 1..]
-        replay = replayed(start, changed, waits_if_stuck, rotations)
+        replay = @replayed(changed, waits_if_stuck)
         if replay.scene.room.is_won() and effort(replay.moves) < effort(moves) {
           return replay.moves
         }
@@ -247,10 +253,9 @@ fn stand_ins(move: Move) -> List<List<Move>> {
 
 // Skips, or waits out, any move that would wake the dog or can't be made, such as lifting a piece
 // that was never put down.
-fn replayed(start: Scene, moves: [Move], waits_if_stuck: Bool, rotations: Rotations) -> Attempt {
-  var current = Attempt { scene: start }
+fn Attempt.replayed(self, moves: [Move], waits_if_stuck: Bool) -> Attempt {
+  var current = copy self
   for move in moves {
-    if rotations == :whole_turns { current.scene = current.scene.without_last_turn() }
     if current.after(move) is some(next) {
       current = next
     } else if waits_if_stuck and current.after(:wait) is some(next) {

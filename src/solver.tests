@@ -1,4 +1,5 @@
 import ./helpers/pictures { room_of, square }
+import ./puzzle
 
 // The dog lies at the end of a passage, in front of the ornament.
 const passage: List<Str> = [
@@ -33,8 +34,8 @@ test "the solver lifts a piece that's in the way, and leaves one that isn't" {
 
 test "the solver coaxes the dog out of a passage in stages, with a filter or a prism" {
   start = room_of(passage, [:mirror, :mirror, each(floor.Kind.filter(:red), :prism)], :north)
-  end = start.after_all(solution(start, mirror_at("F1"))) else panic("a move was refused")
-  expect end.is_won() and end.sleeper.square.column != 5
+  end = Scene(start).after_all(solution(start, mirror_at("F1"))) else panic("a move was refused")
+  expect end.room.is_won() and end.room.sleeper.square.column != 5
 }
 
 test "the solver finds nothing if no piece makes red light" {
@@ -53,17 +54,28 @@ test "a move that wins at once is found, whether it puts or lifts" {
   expect winning_move(Scene(room_of(["=...", "...G"], [:mirror]))) is none
 }
 
+fn by_each_rule(start: Room) -> Attempt { Attempt { scene: Scene(start), rule: each(Rule.all) } }
+
 test "a piece isn't lifted just to be put back" {
   (first, second) = (square("C1"), square("C2"))
   (put, finish) = (Move.put(first, :mirror(:falling)), Move.put(second, :mirror(:falling)))
   start = room_of(["=..", "...W"], [:mirror, :mirror])
-  expect without_needless_moves(Scene(start), [put, :lift(first), put, finish]) == [put, finish]
+  expect by_each_rule(start).without_needless_moves([put, :lift(first), put, finish])
+    == [put, finish]
 }
 
 test "a piece isn't put down just to displace another" {
   // The mirror is in the shade, so it only has to go back to the tray.
   start = room_of(["=..", "..W", "/"], [:prism])
   finish = Move.put(square("C1"), :mirror(:falling))
-  expect without_needless_moves(Scene(start), [:put(square("A3"), :prism(:east)), finish])
+  expect by_each_rule(start).without_needless_moves([:put(square("A3"), :prism(:east)), finish])
     == [:lift(square("A3")), finish]
+}
+
+test "room 2113's par of 14 would be 17, if its solution were pruned by today's rule alone" {
+  made = puzzle.Puzzle(2113)
+  start = Scene(made.start)
+  found = search(start, made.goal, :around_pieces) else panic("no solution was found")
+  expect pruned(start, found).size == 14
+  expect Attempt { scene: start }.without_needless_moves(found).size == 17
 }
