@@ -3,7 +3,7 @@ import extra/tui { Run, Style }
 import ./board
 import ./dog
 import ./palette
-import ./panel { Line, line }
+import ./styled { Line, line }
 
 pub fn lines() -> List<Line> {
   red_beam = Style { ..palette.plain, color: palette.ink(:red) }

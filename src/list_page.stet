@@ -1,10 +1,19 @@
 // The page that lists the rooms.
 import extra/tui { Style }
 import ./palette
-import ./panel { Line, line }
+import ./panel
 import ./progress { Entry, Progress }
 import ./puzzle { RoomNumber }
 import ./room_list { RoomList }
+import ./styled { Line, line }
+
+pub const key_help: List<(Str, Str)> = [
+  ("↑ ↓", "choose"),
+  ("0-9", "type any room"),
+  ("Enter", "go there"),
+  ("Esc l", "back"),
+  ("q", "quit"),
+]
 
 const visible_rows = 16
 

@@ -1,5 +1,5 @@
 // The words around the board: the ornaments, the tray, the dog, and what's under the cursor.
-import extra/tui { Run, Style }
+import extra/tui { Style }
 import ./app { App }
 import ./board
 import ./color { Color, Primary }
@@ -8,12 +8,9 @@ import ./grid { Square }
 import ./palette
 import ./room { Room }
 import ./score { Score, Stars }
+import ./styled { Line, line }
 
 pub const width = 25
-
-pub type Line = List<Run>
-
-pub fn line(text: Str, style: Style = palette.plain) -> Line { [Run { text, style }] }
 
 pub fn lines(app: App) -> List<Line> {
   [score_lines(app), dog_lines(app.game.room), tray_lines(app), ornament_lines(app.game.room)].join(

@@ -3,43 +3,16 @@ import extra/term_ui as ui
 import extra/tui { Frame }
 import ./app { App }
 import ./board
+import ./game_page
 import ./grid { Heading }
 import ./guide
 import ./list_page
 import ./palette
-import ./panel { Line, line }
-import ./score
+import ./panel
+import ./styled { help_line }
 
 const width = board.width + 2 + panel.width
 const height = board.height + 5
-
-const key_help: List<List<(Str, Str)>> = [
-  [
-    ("Arrows", "move"),
-    ("1-9", "choose"),
-    ("r", "rotate"),
-    ("Enter", "put"),
-    ("x", "lift"),
-    ("z", "wait"),
-  ],
-  [
-    ("h", "hint"),
-    ("u", "undo"),
-    ("c", "clear"),
-    ("n p", "next, previous room"),
-    ("l", "list"),
-    ("?", "rules"),
-    ("q", "quit"),
-  ],
-]
-
-const list_key_help: List<(Str, Str)> = [
-  ("↑ ↓", "choose"),
-  ("0-9", "type any room"),
-  ("Enter", "go there"),
-  ("Esc l", "back"),
-  ("q", "quit"),
-]
 
 table cursor_keys(heading: Heading) -> (tui.Key, tui.Key) {
   :north => (:up, :char('w'))
@@ -160,9 +133,9 @@ fn draw(app: App) -> Frame {
     for y, runs in guide.lines() { frame.put_row(1, 2 + y, runs) }
   } else if app.list is some(list) {
     for y, runs in list_page.lines(list, app.progress) { frame.put_row(1, 2 + y, runs) }
-    frame.put_row(1, height - 1, help_line(list_key_help))
+    frame.put_row(1, height - 1, help_line(list_page.key_help))
   } else {
-    draw_game(edit frame, app)
+    game_page.draw(edit frame, app)
   }
 
   if not app.save.is_working() {
@@ -172,37 +145,4 @@ fn draw(app: App) -> Frame {
   }
 
   frame
-}
-
-fn draw_game(edit frame: Frame, app: App) {
-  frame.put(board.width + 2, 0, "Room {app.game.puzzle.number}", palette.muted)
-  attempt = line(if app.game.is_helped { "Helped  " } else { "" })
-    + line(app.game.turns.with_noun("turn", "turns"), palette.muted)
-  frame.put_row(board.width - tui.row_width(attempt), 0, attempt)
-  frame.put_frame(0, 1, board.draw(app.game.room, app.cursor))
-  for y, runs in panel.lines(app) { frame.put_row(board.width + 2, 1 + y, runs) }
-
-  footer = [line(panel.describe(app.game.room, app.cursor)), message(app)]
-    + key_help.map(keys => help_line(keys))
-  for y, runs in footer { frame.put_row(1, 1 + board.height + y, runs) }
-}
-
-fn message(app: App) -> Line {
-  if app.game.room.is_dog_awake() {
-    line(" The light woke the dog! Press u to undo, or c to start again. ", palette.alarm)
-  } else if app.game.room.is_won() {
-    stars = score.earned(app.game).stars.with_noun("star", "stars")
-    line(
-      " Every ornament glows! This win earned {stars}. Press n for the next room. ",
-      palette.triumph,
-    )
-  } else if app.game.room.is_window_blocked() and app.notice.is_empty() {
-    line("The dog is blocking the window for good. Press u to undo, or c to clear.", palette.title)
-  } else {
-    line(app.notice, palette.title)
-  }
-}
-
-fn help_line(keys: [(Str, Str)]) -> Line {
-  keys.flat_map(((key, action)) => line(key) + line(" {action}   ", palette.muted))
 }
