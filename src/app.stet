@@ -8,6 +8,8 @@ import ./room { Move }
 import ./room_list { RoomList }
 import ./save { Damaged, Save }
 
+pub type Page = game | guide | list(RoomList)
+
 pub type App {
   pub readonly game: Game,
   pub readonly progress: Progress,
@@ -20,9 +22,7 @@ pub type App {
   pub readonly chosen_slot: Size = 0,
   // A hint, or why the last key took no turn, or else empty.
   pub readonly notice: Text = "",
-  pub is_reading_guide: Bool = false,
-  // The list of rooms, while it's open.
-  pub list: RoomList? = none,
+  pub page: Page = :game,
 }
   // The room on the screen never has fewer stars than its win, or its best, earns.
   claim @progress.has_stars_due(@game)
@@ -84,12 +84,26 @@ pub fn App.sync(edit self, is_last: Bool = false) {
 
 pub fn App.open_list(edit self) {
   @sync()
-  @list = RoomList(@progress, @game.puzzle.number)
+  @page = :list(RoomList(@progress, @game.puzzle.number))
 }
 
 pub fn App.held_piece(self) -> Piece { @slots[@chosen_slot] }
 
-pub fn App.clear_notice(edit self) { @notice.clear() }
+// What the line under the board says.
+pub type Message = dog_woke | won | window_blocked | notice(Str)
+
+// A notice hides the warning of a blocked window, but `expire_notice` soon takes it down.
+pub fn App.message(self) -> Message {
+  if @game.room.is_dog_awake() { return :dog_woke }
+  if @game.room.is_won() { return :won }
+  if @game.room.is_window_blocked() and @notice.is_empty() { return :window_blocked }
+  :notice(@notice)
+}
+
+// Every key beside the board starts here, so that even one which does nothing shows the warning.
+pub fn App.expire_notice(edit self) {
+  if @game.room.is_window_blocked() { @notice.clear() }
+}
 
 pub fn App.move_cursor(edit self, heading: Heading) {
   @notice.clear()

@@ -35,23 +35,26 @@ pub fn draw(edit frame: Frame, app: App) {
   frame.put_frame(0, 1, board.draw(app.game.room, app.cursor))
   for y, runs in panel.lines(app) { frame.put_row(board.width + 2, 1 + y, runs) }
 
-  footer = [line(panel.describe(app.game.room, app.cursor)), message(app)]
+  footer = [line(panel.describe(app.game.room, app.cursor)), message_line(app)]
     + key_help.map(keys => help_line(keys))
   for y, runs in footer { frame.put_row(1, 1 + board.height + y, runs) }
 }
 
-fn message(app: App) -> Line {
-  if app.game.room.is_dog_awake() {
-    line(" The light woke the dog! Press u to undo, or c to start again. ", palette.alarm)
-  } else if app.game.room.is_won() {
-    stars = score.earned(app.game).stars.with_noun("star", "stars")
-    line(
-      " Every ornament glows! This win earned {stars}. Press n for the next room. ",
-      palette.triumph,
+fn message_line(app: App) -> Line {
+  match app.message() {
+    :dog_woke =>
+      line(" The light woke the dog! Press u to undo, or c to start again. ", palette.alarm)
+    :won => {
+      stars = score.earned(app.game).stars.with_noun("star", "stars")
+      line(
+        " Every ornament glows! This win earned {stars}. Press n for the next room. ",
+        palette.triumph,
+      )
+    }
+    :window_blocked => line(
+      "The dog is blocking the window for good. Press u to undo, or c to clear.",
+      palette.title,
     )
-  } else if app.game.room.is_window_blocked() and app.notice.is_empty() {
-    line("The dog is blocking the window for good. Press u to undo, or c to clear.", palette.title)
-  } else {
-    line(app.notice, palette.title)
+    :notice(text) => line(text, palette.title)
   }
 }

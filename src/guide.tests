@@ -46,6 +46,6 @@ test "every key closes the rules, except q and those with Ctrl" (key: tui.Key, m
   session.send_event(:key(key, mods))
   _ = frame_of(edit session, edit app)
   is_ctrl_key = mods.has_ctrl and (key, mods) is not (:char('h'), :ctrl)  // That's Backspace.
-  expect app.is_reading_guide == (is_ctrl_key or (key, mods) is (:char('q'), :plain))
+  expect (app.page is :guide) == (is_ctrl_key or (key, mods) is (:char('q'), :plain))
   expect app.game.turns == 0
 }

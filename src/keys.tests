@@ -1,5 +1,3 @@
-// What the keys do beside the board.
-import ./app { App }
 import ./floor
 import ./helpers/pictures { square }
 import ./helpers/room_two { wake_dog }

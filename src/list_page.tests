@@ -45,7 +45,7 @@ test "up and down choose a room, as far as the ends, or it can be typed and corr
     ("0\r5", 5),
   )
   app = app_after("nl{keys}\r")
-  expect app.game.puzzle.number == number and app.list is none and app.game.turns == 0
+  expect app.game.puzzle.number == number and app.page is :game and app.game.turns == 0
 }
 
 test "the list shows what's typed, and Esc or l goes back to the game as it was" {

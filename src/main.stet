@@ -43,7 +43,7 @@ fn open_app(file: Save, asked: RoomNumber?) -> App {
   progress = file.load()
   known = asked else progress.last_visit?.number
   var app = App(known else 1, progress, file)
-  app.is_reading_guide = known is none
+  if known is none { app.page = :guide }
   app
 }
 

@@ -1,4 +1,5 @@
 import random
+import ./grid
 import ./helpers/cells { Cells }
 import ./helpers/pictures { square }
 import ./helpers/room_two { wake_dog }
