@@ -17,7 +17,7 @@ pub type App {
   // The save holds moves that a room doesn't allow, so the game has to stop.
   pub readonly has_found_damage: Bool = false,
   pub readonly cursor: Square,
-  // One piece of each kind that this room has, turned as it would be put down.
+  // One piece of each kind that this room has, rotated as it would be put down.
   pub readonly slots: List<Piece>,
   pub readonly chosen_slot: Size = 0,
   // A hint, or why the last key took no turn, or else empty.
@@ -117,9 +117,9 @@ pub fn App.choose(edit self, slot: Size) {
 
 pub fn App.choose_next(edit self) { @choose((@chosen_slot + 1) % @slots.size) }
 
-pub fn App.turn_held_piece(edit self) {
+pub fn App.rotate_held_piece(edit self) {
   @notice.clear()
-  @slots[@chosen_slot] = @held_piece().turned()
+  @slots[@chosen_slot] = @held_piece().rotated()
 }
 
 const caught_up_notice = "Another game has played here. This is the room as it now stands."
@@ -143,7 +143,7 @@ spec fn App.took_turn_or_kept(self, earlier: App) -> Bool {
     or identical(self, App { ..earlier, notice: @notice, progress: @progress, save: @save })
 }
 
-// The last turn has been taken again, with the piece on the cursor's square turned another way.
+// The last turn has been taken again, with the piece on the cursor's square rotated another way.
 spec fn App.corrected(self, earlier: App) -> Bool {
   move = Move.put(earlier.cursor, @held_piece())
   earlier.game.scene().is_correction(move)
@@ -152,7 +152,7 @@ spec fn App.corrected(self, earlier: App) -> Bool {
     and @game.turns == earlier.game.turns
 }
 
-// Puts the held piece down, or turns it if it's there already.
+// Puts the held piece down, or rotates it if it's there already.
 pub fn App.put(edit self) {
   claim @took_turn_or_kept(old self) or @corrected(old self) or @was_held_back(old self)
 
@@ -163,7 +163,7 @@ pub fn App.put(edit self) {
   }
 
   held = @held_piece()
-  piece = if @game.room.tiles.at(@cursor) == :piece(held) { held.turned() } else { held }
+  piece = if @game.room.tiles.at(@cursor) == :piece(held) { held.rotated() } else { held }
   if @play(:put(@cursor, piece)) { @slots[@chosen_slot] = piece }
 }
 
@@ -198,9 +198,9 @@ pub fn App.undo(edit self) {
   if next.undo() { _ = @commit(:position, next) } else { @refuse("There's nothing to undo.") }
 }
 
-pub fn App.restart(edit self) {
+pub fn App.clear_room(edit self) {
   var next = copy @game
-  if next.restart() { _ = @commit(:position, next) } else { @refuse() }
+  if next.clear() { _ = @commit(:position, next) } else { @refuse() }
 }
 
 // A key that plays is tried on a copy of the game, and then ends here or in `refuse`. This saves

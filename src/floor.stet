@@ -26,7 +26,7 @@ pub fn Floor.set(edit self, square: Square, tile: Tile) { @tiles[square.index()]
 
 pub fn Floor.is_empty(self, square: Square) -> Bool { @at(square) is :empty }
 
-// A piece as it lies in the tray, before it's turned any way.
+// A piece as it lies in the tray, before it's rotated any way.
 pub type Kind = mirror | filter(Color) | prism
 
 pub fn Piece.kind(self) -> Kind {
@@ -48,7 +48,7 @@ pub fn Kind.pieces(self) -> List<Piece> {
   }
 }
 
-pub fn Piece.turned(self) -> Piece {
+pub fn Piece.rotated(self) -> Piece {
   match self {
     :mirror(:rising) => :mirror(:falling)
     :mirror(:falling) => :mirror(:rising)

@@ -1,7 +1,7 @@
 test "rotating a piece reaches each way that it can stand, and then comes back" (piece: Piece) {
   ways = piece.kind().pieces()
   var seen: List<Piece> = [piece]
-  for at in 0..ways.size { seen.push(seen[at].turned()) }
+  for at in 0..ways.size { seen.push(seen[at].rotated()) }
   expect Set.of(seen) == Set.of(ways) and seen.last() == piece
 }
 

@@ -80,7 +80,7 @@ fn scene_of(room: Room, past: [Frozen<Snapshot>]) -> Scene {
 
 pub fn Game.scene(self) -> Scene { scene_of(@room, @past) }
 
-// The last turn put a mirror or a prism on a square, and this puts it there turned another way.
+// The last turn put a mirror or a prism on a square, and this puts it there rotated another way.
 spec fn Game.is_corrected_by(self, move: Move) -> Bool {
   @past.last() is some(last)
     and last.step is :turn(:put(square, was))
@@ -163,7 +163,7 @@ pub fn Game.undo(edit self) -> Bool {
 
 // This can be undone too, since it's only one slip of the finger. Returns false if there's nothing
 // to clear.
-pub fn Game.restart(edit self) -> Bool {
+pub fn Game.clear(edit self) -> Bool {
   claim @room == @puzzle.start and @turns == 0 and not @is_helped
   claim result == (old @turns > 0 or old @is_helped)
   claim if result {

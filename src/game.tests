@@ -19,11 +19,11 @@ test "a refused move doesn't take a turn" {
   expect current.turns == 0
 }
 
-test "starting again puts everything back, and can be undone" {
+test "clearing puts everything back, and can be undone" {
   var current = Game(Puzzle(3))
   follow_solution(edit current, 5)
   before = copy current.room
-  expect current.restart() and not current.restart()
+  expect current.clear() and not current.clear()
   expect current.room == current.puzzle.start and current.turns == 0
   expect current.undo() and current.room == before and current.turns == 5
 }
@@ -43,7 +43,7 @@ test "clearing removes the mark, even at 0 turns, and undoing that brings it bac
   turns = each(0, 1)
   for _ in 0..turns { current.play(:wait) }
   _ = current.hint()
-  expect current.restart() and not current.restart()
+  expect current.clear() and not current.clear()
   expect not current.is_helped
   expect current.undo() and current.is_helped and current.turns == turns
 }
@@ -51,13 +51,13 @@ test "clearing removes the mark, even at 0 turns, and undoing that brings it bac
 test "a hint after a clearing still counts when the clearing is undone" {
   var current = Game(Puzzle(2))
   current.play(:wait)
-  _ = current.restart()
+  _ = current.clear()
   asks = each(false, true)
   if asks { _ = current.hint() }
   expect current.undo() and current.turns == 1 and current.is_helped == asks
 }
 
-// The square where a mirror or a prism has just appeared or turned, if that's what the turn did.
+// The square where a mirror or a prism has just appeared or rotated, if that's what the turn did.
 fn square_just_aimed(before: Room, now: Room) -> grid.Square? {
   grid.all_squares.first_where(
     square => now.tiles.at(square) != before.tiles.at(square)
@@ -65,7 +65,7 @@ fn square_just_aimed(before: Room, now: Room) -> grid.Square? {
   )
 }
 
-test "corrections, undo and starting again agree with a plain list of positions" (seed: Int) {
+test "corrections, undo and clearing agree with a plain list of positions" (seed: Int) {
   var rng = random.new(seed), current = Game(Puzzle(rng.between(1, 2)))
   var positions: List<(Room, Int)> = [(current.room, 0)]
   for _ in 0..40 {
@@ -76,7 +76,7 @@ test "corrections, undo and starting again agree with a plain list of positions"
         if positions.size > 1 { _ = positions.pop() }
       }
       2 => {
-        _ = current.restart()
+        _ = current.clear()
         if turns > 0 { positions.push(positions[0]) }
       }
       else => for _ in 0..=rng.below(3) {
@@ -113,7 +113,7 @@ test "a restored game is the same game, and its hints win" (seed: Int) {
   for _ in 0..rng.below(40) {
     match rng.below(10) {
       0 | 1 => _ = current.undo()
-      2 => _ = current.restart()
+      2 => _ = current.clear()
       3 | 4 => if current.hint() is some(:play(move)) { current.play(move) }
       else => current.play(random_move(current.room, edit rng)) catch _ {}
     }

@@ -25,7 +25,7 @@ test "the rules page gives the sides that a prism sends red and blue to" {
   expect page().contains("red to its {sides[0]} and blue to its {sides[1]}")
 }
 
-test "the rules explain corrections, and fit the window" {
+test "the rules explain corrections, and fit the terminal" {
   screen = screen_after("?")
   expect screen.contains("a correction: it takes no turn, and the dog stays.")
   expect screen.contains("Press any key to play.")

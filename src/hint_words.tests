@@ -120,7 +120,7 @@ test "the hints win in par turns, where they once rotated a piece straight after
   expect app.game.room.is_won() and app.game.turns == par
 }
 
-test "a hint corrects a piece that's turned the wrong way, on the way or to finish" {
+test "a hint corrects a piece that's rotated the wrong way, on the way or to finish" {
   var app = App(2)
   _ = take_hints(edit app, 3)
   play_moves(edit app, [put("C6", :mirror(:rising))])

@@ -34,13 +34,13 @@ fn handle_in_game(edit app: App, key: Key) -> Bool {
     :left | :char('a') => app.move_cursor(:west)
     :char(digit) if digit is '1'..='9' => app.choose(Int(digit) - Int('1'))
     :tab => app.choose_next()
-    :char('r') => app.turn_held_piece()
+    :char('r') => app.rotate_held_piece()
     :enter | :char(' ') => app.put()
     :char('x') | :backspace | :delete => app.lift()
     :char('z') | :char('.') => app.wait()
     :char('h') => app.show_hint()
     :char('u') => app.undo()
-    :char('c') => app.restart()
+    :char('c') => app.clear_room()
     :char('n') => app.change_room(1)
     :char('p') => app.change_room(-1)
     :char('l') => app.open_list()

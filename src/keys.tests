@@ -24,25 +24,25 @@ test "digits choose a slot, and Tab goes around them all" {
   expect ["\t", "\t\t", "\t\t\t"].map(keys => app_after(keys).chosen_slot) == [1, 2, 0]
 }
 
-test "a piece is chosen, turned and put down" {
+test "a piece is chosen, rotated and put down" {
   expect tile_after(each("d\r", "d ", "d9\r"), "B5") == :piece(:mirror(:rising))
   expect tile_after("dr\r", "B5") == :piece(:mirror(:falling))
   expect tile_after(each("d2\r", "d\t\r"), "B5") == :piece(:filter(:red))
 }
 
-test "Enter on the piece that's held turns it, if it can be turned" {
+test "Enter on the piece that's held rotates it, if it can be rotated" {
   expect tile_after("d\r\r", "B5") == :piece(:mirror(:falling))
   expect app_after("d2\r\r").game.turns == 1
   expect screen_after("d2\r\r").contains("That piece is there already.")
 }
 
-test "an Enter that's refused doesn't turn the piece that's held" {
+test "an Enter that's refused doesn't rotate the piece that's held" {
   var app = App.new(2)
   woken = render(edit app, wake_dog)
   expect woken.contains("The light woke the dog!") and render(edit app, "\r") == woken
 }
 
-test "a piece goes back by lifting, undoing or starting again" {
+test "a piece goes back by lifting, undoing or clearing" {
   expect tile_after("d\r" + each("x", "\x7f", "\x1b[3~", "u", "zzc"), "B5") == :empty
 }
 

@@ -16,7 +16,7 @@ pub type Puzzle {
   pub readonly solution: List<Move>,
 }
   claim Scene(@start).is_way_to_win(@solution)
-  claim @start.is_blocked_by_dog()
+  claim @start.has_shut_in_ornament()
 
 // The rooms follow the recipes in order, and then this many of the last come around in turn.
 const repeated_recipes = 4
@@ -40,7 +40,7 @@ pub fn Puzzle.new(number: RoomNumber) -> Puzzle {
     var tray: List<Kind> = drawn.goal.map(placed => placed.piece.kind())
     if number < first_without_spare_filter { tray.push_unique(:filter(:red)) }
     start = Room(drawn.tiles, drawn.sunbeam, drawn.sleeper, tray)
-    if start.is_dog_awake() or not start.is_blocked_by_dog() { continue }
+    if start.is_dog_awake() or not start.has_shut_in_ornament() { continue }
     solution = solver.solve(Scene(start), drawn.goal) else continue
     return Puzzle { number, start, goal: drawn.goal, solution }
   }

@@ -14,7 +14,7 @@ pub fn Move.changes(self, square: Square) -> Bool {
   self is :put(target, _) | :lift(target) and target == square
 }
 
-// Whether both put the same kind of piece on the same square, turned different ways.
+// Whether both put the same kind of piece on the same square, rotated different ways.
 pub fn Move.rotates(self, other: Move) -> Bool {
   self is :put(square, piece)
     and other is :put(other_square, other_piece)
@@ -249,7 +249,7 @@ pub fn Room.will_waiting_wake_dog(self) -> Bool {
 }
 
 // Whether some ornament has only walls, furniture and the dog around it.
-pub fn Room.is_blocked_by_dog(self) -> Bool {
+pub fn Room.has_shut_in_ornament(self) -> Bool {
   claim result == any square: Square { @is_shut_in(square) }
 
   proof grid.lists_every_square()
@@ -272,8 +272,8 @@ fn Room.is_closed(self, side: Square?) -> Bool {
 }
 
 // No placing of the pieces can stand in for moving the dog.
-pub proof fn blocked_room_is_not_won(room: Room) {
-  require room.is_blocked_by_dog()
+pub proof fn shut_in_ornament_prevents_win(room: Room) {
+  require room.has_shut_in_ornament()
   claim not room.is_won()
 
   prove every square: Square {
@@ -292,8 +292,8 @@ proof fn shut_in_is_dark(room: Room, square: Square) {
 }
 
 pub proof fn stays_blocked_until_dog_moves(room: Room, move: Move) {
-  require room.is_blocked_by_dog() and room.next_step is none
-  claim if room.after(move) returns next { next.is_blocked_by_dog() }
+  require room.has_shut_in_ornament() and room.next_step is none
+  claim if room.after(move) returns next { next.has_shut_in_ornament() }
 }
 
 // The dog is asleep on the square where the sunbeam comes in.

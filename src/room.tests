@@ -30,7 +30,7 @@ test "a piece needs a free square, and has to be in the tray" {
   expect room.after(:lift(square(each("A1", "A2", "A3")))) fails :nothing_to_lift
 }
 
-test "a piece can be turned or swapped where it stands" {
+test "a piece can be rotated or swapped where it stands" {
   room = room_of(["=./", "G"], [:prism])
   expect room.after(:put(square("C1"), falling)).tray == [:prism]
   expect room.after(:put(square("C1"), :prism(:east))).tray == [:mirror]
@@ -62,8 +62,8 @@ test "one dark ornament is enough to keep the room from being won" {
   expect room_of(["=W.W"], []).is_won() and not room_of(["=W.W", "...W"], []).is_won()
 }
 
-test "the dog blocks a room only if it closes the last way to an ornament" {
-  expect room_of(["=.#", ".DG#", "..#"], []).is_blocked_by_dog()
-  expect not room_of(["=.#", ".DG.", "..#"], []).is_blocked_by_dog()
-  expect not room_of(["=.#", ".DG/", "..#"], []).is_blocked_by_dog()
+test "the dog shuts an ornament in only if it closes the last way to it" {
+  expect room_of(["=.#", ".DG#", "..#"], []).has_shut_in_ornament()
+  expect not room_of(["=.#", ".DG.", "..#"], []).has_shut_in_ornament()
+  expect not room_of(["=.#", ".DG/", "..#"], []).has_shut_in_ornament()
 }

@@ -4,7 +4,7 @@ import ./helpers/moves { won_game }
 fn sample() -> Progress {
   var progress = Progress(), current = won_game(2)
   progress.keep(current, Clock.now())
-  _ = current.restart()
+  _ = current.clear()
   _ = current.hint()
   progress.keep(current, Clock.now())
   progress.visit(2, Clock.now())

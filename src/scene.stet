@@ -87,8 +87,10 @@ pub fn Scene.is_won_by(self, moves: [Move]) -> Bool {
 }
 
 pub proof fn dog_has_moved_in_every_win(start: Scene, moves: [Move], end: Scene) {
-  require start.room.is_blocked_by_dog() and start.after_all(moves) == end and end.room.is_won()
+  require start.room.has_shut_in_ornament() and start.after_all(moves) == end and end.room.is_won()
   claim end.room.sleeper.square != start.room.sleeper.square
 
-  if end.room.sleeper.square == start.room.sleeper.square { room.blocked_room_is_not_won(end.room) }
+  if end.room.sleeper.square == start.room.sleeper.square {
+    room.shut_in_ornament_prevents_win(end.room)
+  }
 }

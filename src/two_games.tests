@@ -32,7 +32,7 @@ test "a game that only looks on overwrites nothing, and picks up the other's pla
   })
 }
 
-test "a key in a forgotten window shows the other game's turns, and the next plays" with scenarios {
+test "a key in a forgotten game shows the other's turns, and the next key plays" with scenarios {
   on_machine(() => {
     (first, second) = (launch("--room 2"), launch("--room 2"))
     _ = press(first, "3\rzxzz")

@@ -32,7 +32,7 @@ pub fn show(edit app: App) {
 fn draw_centered(edit frame: Frame, app: App) {
   paint_background(edit frame)
 
-  // Just after the window has shrunk, the frame may be smaller than the game.
+  // Just after the terminal has shrunk, the frame may be smaller than the game.
   frame.put_frame(max(frame.columns - width, 0) / 2, max(frame.rows - height, 0) / 2, draw(app))
 }
 

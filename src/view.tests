@@ -11,7 +11,7 @@ test "the tray shows what's held and what's left" {
   expect screen_after("d\r2").contains(">2 ▌r▐ red filter ×1")
 }
 
-test "a window that's too small says so and takes no turn, whatever its size" {
+test "a terminal that's too small says so and takes no turn, whatever its size" {
   var app = App.new(1)
   size = (each(0, 1, 79, 80, 200), each(0, 1, 23, 24, 60))
   screen = render(edit app, "z", size)
@@ -20,7 +20,7 @@ test "a window that's too small says so and takes no turn, whatever its size" {
   if size == (79, 24) { expect screen.contains("to 80×24") }
 }
 
-test "the game follows the window as it shrinks and grows" {
+test "the game follows the terminal as it shrinks and grows" {
   var app = App.new(1), session = ui.Session.new((80, 24))
   for columns in [80, 40, 100] {
     session.resize((columns, 24))
@@ -87,7 +87,7 @@ test "no mark has the color of what's behind it" {
   }
 }
 
-test "every key is named within the window" {
+test "every key is named within the terminal" {
   expect screen_after("").contains("l list   ? rules   q quit")
 }
 

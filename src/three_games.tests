@@ -1,4 +1,4 @@
-// These tests take turns at several games that are open on one room, and share a fake disk.
+// Drawn keys go to three games that are open on one room, and share a fake disk.
 import system { FakeDisk }
 import ./app { App }
 import ./game { Game, Step }
@@ -7,7 +7,7 @@ import ./save
 
 with Fs, Disk, FileInfo, FileControl = FakeDisk.new()
 
-type Window = Int where 0 <= it < 3
+type GameIndex = Int where 0 <= it < 3
 
 table Keys       | typed: Str {
   put            | "\r"
@@ -39,34 +39,34 @@ fn saved_standing() -> (List<Step>, Bool) {
 }
 
 test "a game that shows the room as it's saved has all that it does there saved" (
-  steps: List<(Window, Keys)>,
+  steps: List<(GameIndex, Keys)>,
 ) {
   set_time_limit(120s)
   var games = List.filled(3, open_game())
-  for (window, keys) in steps {
-    is_current = standing(games[window].game) == saved_standing()
-    _ = render(edit games[window], keys.typed)
-    if is_current { expect standing(games[window].game) == saved_standing() }
+  for (index, keys) in steps {
+    is_current = standing(games[index].game) == saved_standing()
+    _ = render(edit games[index], keys.typed)
+    if is_current { expect standing(games[index].game) == saved_standing() }
   }
 }
 
 const keys_that_play = "\rxzuch"
 
 test "no game replaces what it hasn't shown, and only a clearing removes the mark of help" (
-  steps: List<(Window, Keys)>,
+  steps: List<(GameIndex, Keys)>,
 ) {
   set_time_limit(120s)
   var games = List.filled(3, open_game())
-  for (window, keys) in steps {
+  for (index, keys) in steps {
     for key in keys.typed.bytes {
-      (before, saved) = (copy games[window], saved_standing())
+      (before, saved) = (copy games[index], saved_standing())
       is_behind = standing(before.game) != saved
-      screen = render(edit games[window], "{Char(key)}")
+      screen = render(edit games[index], "{Char(key)}")
       if is_behind { expect saved_standing() == saved }
       if saved.1 and key != 'c' { expect saved_standing().1 }
       if not keys_that_play.has(key) { continue }
 
-      after = games[window]
+      after = games[index]
       is_announcing = after.game.room.is_won() or after.game.room.is_dog_awake()
       expect standing(after.game) == saved_standing()
       expect screen.contains(caught_up) == (is_behind and not is_announcing)
