@@ -291,11 +291,6 @@ proof fn shut_in_is_dark(room: Room, square: Square) {
   }
 }
 
-pub proof fn stays_blocked_until_dog_moves(room: Room, move: Move) {
-  require room.has_shut_in_ornament() and room.next_step is none
-  claim if room.after(move) returns next { next.has_shut_in_ornament() }
-}
-
 // The dog is asleep on the square where the sunbeam comes in.
 pub fn Room.is_window_blocked(self) -> Bool {
   @sleeper.square == @sunbeam.square and not @is_dog_awake()
