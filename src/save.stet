@@ -5,6 +5,7 @@ import io
 import settings
 import ./game { Game }
 import ./progress { Change, Progress }
+import ./puzzle { RoomNumber }
 
 pub data Damaged {}
 
@@ -74,6 +75,9 @@ pub fn Save.sync(
   is_last: Bool = false,
 ) -> Outcome {
   claim if result is :behind { @is_working() and not progress.agrees_with(shown) }
+  claim every number: RoomNumber {
+    progress.entry(number).score.is_no_worse_than((old progress).entry(number).score)
+  }
 
   folder = @folder else return :failed
 
