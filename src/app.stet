@@ -1,4 +1,5 @@
-// What the player is doing, apart from how it's drawn.
+// What the player is doing, apart from how it's drawn: the open page, the cursor, the hand and the
+// message. Each key that plays is carried out here, and saved before it's shown.
 import ./floor { Kind, Piece, Placement }
 import ./game { Game }
 import ./grid { Heading, Square }

@@ -34,6 +34,11 @@ test "each win says what it earned, and the room keeps its most stars and its be
   expect render(edit app, "ucnp").contains("★★★  Par 5  Best 4")
 }
 
+test "the keys in README.md win room 2, with three stars" {
+  var app = App.new(2)
+  expect render(edit app, "3\rzxww1r\raa2rrr\r").contains("This win earned 3 stars.")
+}
+
 test "asking for a hint in a room that's won doesn't count" {
   screen = screen_after("n" + short_way + "h")
   expect screen.contains("This win earned 3 stars.") and not screen.contains("Helped")
