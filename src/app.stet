@@ -138,10 +138,13 @@ spec fn App.was_held_back(self, earlier: App) -> Bool {
     }
 }
 
-// A move takes one turn, or else it changes nothing but the notice and what's known of the save.
+// Nothing has changed but the notice and what's known of the save.
+spec fn App.kept(self, earlier: App) -> Bool {
+  identical(self, App { ..earlier, notice: @notice, progress: @progress, save: @save })
+}
+
 spec fn App.took_turn_or_kept(self, earlier: App) -> Bool {
-  @game.turns == earlier.game.turns + 1
-    or identical(self, App { ..earlier, notice: @notice, progress: @progress, save: @save })
+  @game.turns == earlier.game.turns + 1 or @kept(earlier)
 }
 
 // The last turn has been taken again, with the piece on the cursor's square rotated another way.
@@ -182,6 +185,15 @@ pub fn App.wait(edit self) {
 
 // Returns whether the move was played.
 fn App.play(edit self, move: Move) -> Bool {
+  claim if result {
+    (old @game).scene().after(move) returns next
+      and @game.scene() == next
+      and @game.turns
+        == old @game.turns + if (old @game).scene().is_correction(move) { 0 } else { 1 }
+  } else {
+    @was_held_back(old self) or (@kept(old self) and not (old @game).room.allows(move))
+  }
+
   var next = copy @game
   next.play(move) catch refusal {
     @refuse(refusal.message)
@@ -227,6 +239,8 @@ fn App.commit(edit self, kind: ChangeKind, take next: Game) -> Bool {
 
 // The key changes nothing. But the reason for that may be out of date, if this game is behind.
 fn App.refuse(edit self, reason: Str = "") {
+  claim @kept(old self) or @was_held_back(old self)
+
   if @has_found_damage { return }
   if @save.sync(edit @progress, @game) is :behind { @catch_up() } else { @notice = reason }
 }
